@@ -1,0 +1,23 @@
+// The data volumes that both plans work from: what each recorder receives in each period, and how
+// much can be sent to Earth then.
+
+// The flow solver and the C module both count in 32 bits.
+pub const max_blocks = 4_294_967_295
+
+pub type Blocks = Int where 0 <= it <= max_blocks
+pub type Capacity = Int where 1 <= it <= max_blocks
+
+// `stored` is what the recorder holds before the first period.
+pub data Recorder { name: Text, capacity: Capacity, stored: Blocks = 0 }
+  where stored <= capacity, "stored can't be more than capacity"
+
+// A stretch of time, in seconds, during which no observation or window starts or ends.
+pub data Period {
+  start: u32,
+  end: u32,
+  downlink: Blocks,        // What can be sent in all. It's 0 outside a window.
+  recorded: List<Blocks>,  // What each recorder receives.
+}
+
+pub data Timeline { recorders: List<Recorder>, periods: List<Period> }
+  where every period in periods { period.recorded.size == recorders.size }
