@@ -1,4 +1,4 @@
-// Turns an observation plan into data volumes.
+// Turns an observation plan into data volumes, and plans the downlink by the fullest-first rule.
 //
 // Times are in seconds, rates in bits a second, and volumes in blocks. The caller allocates every
 // array. A table has a row for each period, and a column for each recorder.
@@ -37,5 +37,10 @@ size_t rec_cut_periods(const rec_plan *plan, uint32_t *edges);
 // Fills in `downlink` and `recorded`, which must be zero at first. Returns false if the plan's
 // blocks in all, or one period's downlink, can't be counted in 32 bits.
 bool rec_count_volumes(const rec_plan *plan, rec_volumes *volumes);
+
+// Fills in the table `sent`, taking each block from the recorder that's fullest for its size.
+// `backlog` is working space, with an item for each recorder. The edges aren't used.
+void rec_fullest_first(const rec_recorder *recorders, size_t recorder_count,
+                       const rec_volumes *volumes, uint64_t *backlog, uint32_t *sent);
 
 #endif

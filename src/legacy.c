@@ -1,6 +1,6 @@
 // The C side of legacy.stet, which copies values to and from the old module's arrays.
 // files: legacy
-// cc: -Ilegacy legacy/volumes.c
+// cc: -Ilegacy legacy/volumes.c legacy/fullest_first.c
 #include "recorders.h"
 #include "stet.h"
 
@@ -66,4 +66,28 @@ static StetOutcome legacy_volumes(uint32_t block_bits, RecorderList recorders,
     };
   }
   return ok(periods);
+}
+
+static Schedule legacy_fullest_first(Timeline timeline) {
+  size_t width = timeline.recorders.size, height = timeline.periods.size;
+  rec_volumes volumes = {
+      .period_count = height,
+      .downlink = NEW_ARRAY(uint32_t, height),
+      .recorded = NEW_ARRAY(uint32_t, height * width),
+  };
+  for (size_t p = 0; p < height; p++) {
+    Period period = timeline.periods.data[p];
+    volumes.downlink[p] = (uint32_t)period.downlink;
+    for (size_t r = 0; r < width; r++) {
+      volumes.recorded[p * width + r] = (uint32_t)period.recorded.data[r];
+    }
+  }
+
+  uint64_t *backlog = NEW_ARRAY(uint64_t, width);
+  uint32_t *sent = NEW_ARRAY(uint32_t, height * width);
+  rec_fullest_first(to_recorders(timeline.recorders), width, &volumes, backlog, sent);
+
+  Schedule schedule = {0};
+  for (size_t p = 0; p < height; p++) stet_push(&schedule.sent, from_row(sent, p, width));
+  return schedule;
 }

@@ -1,5 +1,5 @@
 // The old C module, which is in legacy/. legacy.c answers the port by calling it.
-import ./timeline { Period, Recorder }
+import ./timeline { Period, Recorder, Schedule, Timeline }
 
 pub type BlockBits = u32 where it >= 1
 
@@ -20,4 +20,7 @@ pub port Legacy {
     windows: [Span],
   ) readonly -> List<Period> fails TooManyBlocks
     require observations.all(observation => observation.recorder < recorders.size)
+
+  // The old plan, which always sends from the fullest recorder and never looks ahead.
+  fullest_first(timeline: Timeline) readonly -> Schedule
 }

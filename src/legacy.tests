@@ -1,5 +1,6 @@
 // These tests call the real C code.
-import ./timeline { max_blocks }
+import ./samples { Sample, timeline_of }
+import ./timeline { Blocks, max_blocks }
 
 const pair: List<Recorder> = [
   Recorder { name: "a", capacity: 9 },
@@ -96,4 +97,38 @@ test "the volumes match a count of single bits" (
   }
 
   expect Legacy.volumes(block_bits, pair, observations, windows.reversed()) == expected
+}
+
+test "the fullest recorder is the one with the largest share of its capacity" {
+  expect Legacy.fullest_first(timeline_of([100, 10], [(3, [50, 9])])).sent == [[0, 3]]
+}
+
+test "a tie goes to the first recorder, at any size" {
+  timeline = timeline_of(
+    [max_blocks, max_blocks],
+    [(0, [max_blocks, max_blocks]), (max_blocks, [max_blocks, max_blocks])],
+  )
+  expect Legacy.fullest_first(timeline).sent == [[0, 0], [2_147_483_648, 2_147_483_647]]
+}
+
+test "the old rule matches a choice for each single block" (sample: Sample) {
+  timeline = sample.timeline()
+  recorders = timeline.recorders
+  var levels: List<Int> = recorders.map(recorder => Int(recorder.stored))
+  var expected = List<List<Blocks>>()
+  for period in timeline.periods {
+    var sent: List<Blocks> = [0, 0, 0]
+    for r in 0..3 { levels[r] += period.recorded[r] }
+    for _ in 0..period.downlink {
+      fullest = [0, 1, 2].sorted_by(r => -F64(levels[r]) / F64(recorders[r].capacity))[0]
+      if levels[fullest] == 0 { break }
+      levels[fullest] -= 1
+      sent[fullest] += 1
+    }
+
+    for r in 0..3 { levels[r] = min(levels[r], recorders[r].capacity) }
+    expected.push(sent)
+  }
+
+  expect Legacy.fullest_first(timeline).sent == expected
 }

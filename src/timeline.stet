@@ -21,3 +21,6 @@ pub data Period {
 
 pub data Timeline { recorders: List<Recorder>, periods: List<Period> }
   where every period in periods { period.recorded.size == recorders.size }
+
+// A downlink plan. `sent[p][r]` is what recorder r transmits in period p.
+pub data Schedule { sent: List<List<Blocks>> }
