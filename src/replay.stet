@@ -1,0 +1,88 @@
+// Plays a schedule through, and accounts for every block. It trusts neither planner.
+import ./rules {
+  fits_windows, is_possible, lost_by, produced_by, sends_only_what_it_has, sent_by, stored_after,
+}
+import ./timeline { Blocks, Schedule, Timeline }
+
+// What became of one recorder's blocks. `peak` is the most that it ever held.
+pub data Account { produced: Int, sent: Int, stored: Blocks, lost: Int, peak: Blocks }
+
+pub type Violation = wrong_shape | beyond_window | not_recorded
+
+// Returns an account for each recorder.
+pub fn replay(timeline: Timeline, schedule: Schedule) -> List<Account> {
+  claim succeeds == is_possible(timeline, schedule)
+  claim if succeeds {
+    result.size == timeline.recorders.size and every r, account in result {
+      describes(account, timeline, schedule, r, timeline.periods.size)
+    }
+  }
+
+  // Every block is counted exactly once.
+  claim if succeeds {
+    every account in result {
+      account.produced == account.sent + account.stored + account.lost
+    }
+  }
+
+  check_windows(timeline, schedule)
+  var accounts = List<Account>()
+  for r in 0..timeline.recorders.size { accounts.push(replay_recorder(timeline, schedule, r)) }
+  accounts
+}
+
+// Whether this is recorder r's account after n periods.
+pub spec fn describes(
+  account: Account,
+  timeline: Timeline,
+  schedule: Schedule,
+  r: Int,
+  n: Int,
+) -> Bool {
+  account.produced == produced_by(timeline, r, n)
+    and account.sent == sent_by(schedule, r, n)
+    and account.stored == stored_after(timeline, schedule, r, n)
+    and account.lost == lost_by(timeline, schedule, r, n)
+    and account.peak == rules.peak_by(timeline, schedule, r, n)
+}
+
+fn check_windows(timeline: Timeline, schedule: Schedule) {
+  claim succeeds == fits_windows(timeline, schedule)
+
+  if schedule.sent.size != timeline.periods.size { fail Violation.wrong_shape }
+  for p, row in schedule.sent {
+    if row.size != timeline.recorders.size { fail Violation.wrong_shape }
+    if row.sum() > timeline.periods[p].downlink { fail Violation.beyond_window }
+  }
+}
+
+fn replay_recorder(timeline: Timeline, schedule: Schedule, r: Size) -> Account {
+  proved require r < timeline.recorders.size, fits_windows(timeline, schedule)
+  claim succeeds == sends_only_what_it_has(timeline, schedule, r)
+  claim if succeeds {
+    describes(result, timeline, schedule, r, timeline.periods.size)
+  }
+
+  claim if succeeds { result.produced == result.sent + result.stored + result.lost }
+
+  recorder = timeline.recorders[r]
+  start = recorder.stored
+  var account = Account { produced: start, sent: 0, stored: start, lost: 0, peak: start }
+  for p, period in timeline.periods {
+    invariant describes(account, timeline, schedule, r, p)
+    invariant account.produced == account.sent + account.stored + account.lost
+    invariant every n in 0..=p { stored_after(timeline, schedule, r, n) >= 0 }
+
+    sent = schedule.sent[p][r]
+    left = account.stored + period.recorded[r] - sent
+    if left < 0 { fail Violation.not_recorded }
+
+    account.produced += period.recorded[r]
+    account.sent += sent
+    account.stored = min(left, recorder.capacity)
+    account.lost += left - account.stored
+    account.peak = max(account.peak, account.stored)
+  }
+
+  account
+}

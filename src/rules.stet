@@ -1,0 +1,92 @@
+// What a schedule does to the probe, in the terms that the claims use. None of this is run.
+//
+// Here r is a recorder's position, p is a period's, and n is the number of periods that have
+// passed.
+import ./timeline { Schedule, Timeline }
+
+pub spec fn capacity_of(timeline: Timeline, r: Int) -> Int {
+  timeline.recorders.get(r)?.capacity else 0
+}
+
+pub spec fn stored_at_start(timeline: Timeline, r: Int) -> Int {
+  timeline.recorders.get(r)?.stored else 0
+}
+
+pub spec fn downlink_in(timeline: Timeline, p: Int) -> Int {
+  timeline.periods.get(p)?.downlink else 0
+}
+
+pub spec fn recorded_in(timeline: Timeline, r: Int, p: Int) -> Int {
+  period = timeline.periods.get(p) else return 0
+  period.recorded.get(r) else 0
+}
+
+pub spec fn sent_in(schedule: Schedule, r: Int, p: Int) -> Int {
+  row = schedule.sent.get(p) else return 0
+  row.get(r) else 0
+}
+
+// This includes what the recorder held at the start.
+pub spec fn produced_by(timeline: Timeline, r: Int, n: Int) -> Int {
+  if n <= 0 { return stored_at_start(timeline, r) }
+  produced_by(timeline, r, n - 1) + recorded_in(timeline, r, n - 1)
+}
+
+pub spec fn sent_by(schedule: Schedule, r: Int, n: Int) -> Int {
+  if n <= 0 { 0 } else { sent_by(schedule, r, n - 1) + sent_in(schedule, r, n - 1) }
+}
+
+pub spec fn stored_after(timeline: Timeline, schedule: Schedule, r: Int, n: Int) -> Int {
+  if n <= 0 { return stored_at_start(timeline, r) }
+  change = recorded_in(timeline, r, n - 1) - sent_in(schedule, r, n - 1)
+  min(stored_after(timeline, schedule, r, n - 1) + change, capacity_of(timeline, r))
+}
+
+pub spec fn lost_by(timeline: Timeline, schedule: Schedule, r: Int, n: Int) -> Int {
+  claim result >= 0
+
+  if n <= 0 { return 0 }
+  change = recorded_in(timeline, r, n - 1) - sent_in(schedule, r, n - 1)
+  overflow = stored_after(timeline, schedule, r, n - 1) + change - capacity_of(timeline, r)
+  lost_by(timeline, schedule, r, n - 1) + max(overflow, 0)
+}
+
+pub spec fn peak_by(timeline: Timeline, schedule: Schedule, r: Int, n: Int) -> Int {
+  claim every earlier in 0..=n { stored_after(timeline, schedule, r, earlier) <= result }
+
+  if n <= 0 { return stored_at_start(timeline, r) }
+  max(peak_by(timeline, schedule, r, n - 1), stored_after(timeline, schedule, r, n))
+}
+
+pub spec fn fits_windows(timeline: Timeline, schedule: Schedule) -> Bool {
+  schedule.sent.size == timeline.periods.size and every p, row in schedule.sent {
+    row.size == timeline.recorders.size and row.sum() <= downlink_in(timeline, p)
+  }
+}
+
+pub spec fn sends_only_what_it_has(timeline: Timeline, schedule: Schedule, r: Int) -> Bool {
+  every n in 0..=timeline.periods.size { stored_after(timeline, schedule, r, n) >= 0 }
+}
+
+// Whether the probe could carry out the schedule.
+pub spec fn is_possible(timeline: Timeline, schedule: Schedule) -> Bool {
+  fits_windows(timeline, schedule)
+    and every r in 0..timeline.recorders.size { sends_only_what_it_has(timeline, schedule, r) }
+}
+
+pub proof fn nothing_is_sent_early(timeline: Timeline, schedule: Schedule, r: Int, n: Int) {
+  require is_possible(timeline, schedule)
+  require 0 <= r < timeline.recorders.size, 0 <= n <= timeline.periods.size
+  claim sent_by(schedule, r, n) <= produced_by(timeline, r, n) - lost_by(timeline, schedule, r, n)
+
+  blocks_are_conserved(timeline, schedule, r, n)
+}
+
+proof fn blocks_are_conserved(timeline: Timeline, schedule: Schedule, r: Int, n: Int) {
+  claim produced_by(timeline, r, n)
+    == sent_by(schedule, r, n)
+      + stored_after(timeline, schedule, r, n)
+      + lost_by(timeline, schedule, r, n)
+
+  if n > 0 { blocks_are_conserved(timeline, schedule, r, n - 1) }
+}
