@@ -19,3 +19,5 @@
 - A period carries only the whole blocks that fit in its own seconds. What's left, which is less than a block, isn't carried over.
 - A full recorder loses the blocks that arrive, and keeps those that it has.
 - The old rule chooses again for every block. It counts what the current period records, and a tie goes to the recorder that's listed first.
+- Observations and windows can be listed in any order. Observations that overlap add up, even on one recorder. Windows may touch, but a plan in which they overlap is refused.
+- A plan is refused if it has an unknown field, or two recorders with the same name.

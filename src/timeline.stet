@@ -1,5 +1,6 @@
 // The data volumes that both plans work from: what each recorder receives in each period, and how
 // much can be sent to Earth then.
+import json { Json }
 
 // The flow solver and the C module both count in 32 bits.
 pub const max_blocks = 4_294_967_295
@@ -8,7 +9,7 @@ pub type Blocks = Int where 0 <= it <= max_blocks
 pub type Capacity = Int where 1 <= it <= max_blocks
 
 // `stored` is what the recorder holds before the first period.
-pub data Recorder { name: Text, capacity: Capacity, stored: Blocks = 0 }
+pub data Recorder is Json { name: Text, capacity: Capacity, stored: Blocks = 0 }
   where stored <= capacity, "stored can't be more than capacity"
 
 // A stretch of time, in seconds, during which no observation or window starts or ends.

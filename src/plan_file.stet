@@ -1,0 +1,65 @@
+// Reads an observation plan from JSON, and has the C module turn it into volumes.
+import json { Json }
+import ./legacy { BlockBits, Legacy, Observation, Span }
+import ./timeline { Recorder, Timeline, max_blocks }
+
+data PlanFile is Json {
+  block_bits: BlockBits,
+  recorders: List<Recorder>,
+  observations: List<NamedObservation>,
+  windows: List<Span>,
+}
+
+data NamedObservation is Json { recorder: Text, start: u32, end: u32, rate: u32 }
+  where start < end, "end must be after start"
+
+pub type Mistake =
+  | repeated_recorder(Text)
+  | unknown_recorder(Text)
+  | windows_overlap(at: u32)
+  | too_many_blocks
+
+pub Mistake is Shown {
+  fn text(self) -> LogLine {
+    match self {
+      :repeated_recorder(name) => "two recorders are named {name}"
+      :unknown_recorder(name) => "there's no recorder named {name}"
+      :windows_overlap(at) => "two windows overlap at {at} s"
+      :too_many_blocks => "the plan's data, or a window, is over {max_blocks} blocks"
+    }
+  }
+}
+
+pub fn parse(source: [u8]) -> Timeline {
+  plan = json.decode_strict<PlanFile>(source)
+  observations = resolve_names(plan)
+  check_apart(plan.windows)
+  periods = Legacy.volumes(plan.block_bits, plan.recorders, observations, plan.windows) catch _ {
+    fail Mistake.too_many_blocks
+  }
+
+  Timeline { recorders: plan.recorders, periods }
+}
+
+fn resolve_names(plan: PlanFile) -> List<Observation> {
+  var positions = Map<Text, Size>()
+  for r, recorder in plan.recorders {
+    if positions.has(recorder.name) { fail Mistake.repeated_recorder(recorder.name) }
+    positions[recorder.name] = r
+  }
+
+  plan.observations.map(named => Observation {
+    recorder: positions.get(named.recorder) else fail Mistake.unknown_recorder(named.recorder),
+    span: Span { start: named.start, end: named.end, rate: named.rate },
+  })
+}
+
+// The probe has one transmitter, so two windows at once wouldn't add up.
+fn check_apart(windows: [Span]) {
+  in_order = windows.sorted_by(window => window.start)
+  for at in 1..in_order.size {
+    if in_order[at].start < in_order[at - 1].end {
+      fail Mistake.windows_overlap(in_order[at].start)
+    }
+  }
+}
