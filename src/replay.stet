@@ -1,4 +1,5 @@
 // Plays a schedule through, and accounts for every block. It trusts neither planner.
+import ./fill { Fill }
 import ./rules {
   fits_windows, is_possible, lost_by, produced_by, sends_only_what_it_has, sent_by, stored_after,
 }
@@ -30,6 +31,19 @@ pub fn replay(timeline: Timeline, schedule: Schedule) -> List<Account> {
   for r in 0..timeline.recorders.size { accounts.push(replay_recorder(timeline, schedule, r)) }
   accounts
 }
+
+// The highest level that any recorder reached.
+pub fn highest_fill(timeline: Timeline, accounts: [Account]) -> Fill {
+  var highest = fill.empty
+  for r, account in accounts {
+    peak = Fill { blocks: account.peak, capacity: timeline.recorders[r].capacity }
+    if highest.is_below(peak) { highest = peak }
+  }
+
+  highest
+}
+
+pub fn total_lost(accounts: [Account]) -> Int { accounts.sum(account => account.lost) }
 
 // Whether this is recorder r's account after n periods.
 pub spec fn describes(

@@ -1,0 +1,20 @@
+import ./timeline { Blocks, Capacity }
+
+// A fill level, as an exact fraction, so that recorders of different sizes can be compared.
+pub data Fill { blocks: Blocks, capacity: Capacity } where blocks <= capacity
+
+pub const empty = Fill { blocks: 0, capacity: 1 }
+
+pub fn Fill.is_below(self, other: Fill) -> Bool {
+  i128(@blocks) * other.capacity < i128(other.blocks) * @capacity
+}
+
+// This rounds down, so that 100.0% always means full.
+pub fn Fill.percent(self) -> Text {
+  tenths = @blocks * 1000 / @capacity
+  "{tenths / 10}.{tenths % 10}%"
+}
+
+expect Fill { blocks: 9999, capacity: 10_000 }.percent() == "99.9%"
+expect Fill { blocks: 50, capacity: 100 }.is_below(Fill { blocks: 2, capacity: 3 })
+expect not Fill { blocks: 1, capacity: 2 }.is_below(Fill { blocks: 50, capacity: 100 })
