@@ -1,0 +1,29 @@
+import ./replay { replay, total_lost }
+import ./samples { Sample, Several, timeline_of }
+
+test "an early window goes to the recorder that will need the room" {
+  routing = route(timeline_of([4, 4], [(3, [4, 3]), (0, [0, 4])]), [4, 4])
+  expect routing.stranded == 0 and routing.schedule.sent == [[0, 3], [0, 0]]
+}
+
+test "a later window can't help with an earlier overflow" {
+  routing = route(timeline_of([4, 4], [(0, [1, 6]), (99, [0, 0])]), [4, 4])
+  expect routing.stranded == 2 and routing.bottleneck.marked == [[false, true], [false, false]]
+}
+
+test "the bottleneck explains every stranded block" (
+  sample: Sample,
+  a: Several,
+  b: Several,
+  c: Several,
+) {
+  timeline = sample.timeline()
+  routing = route(timeline, [a, b, c])
+  expect routing.bottleneck.excess(timeline, [a, b, c]) == routing.stranded
+}
+
+test "at full capacity, the stranded blocks are the ones that a replay loses" (sample: Sample) {
+  timeline = sample.timeline()
+  routing = route(timeline, timeline.recorders.map(recorder => Blocks(recorder.capacity)))
+  expect total_lost(replay(timeline, routing.schedule)) == routing.stranded
+}
