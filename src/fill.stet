@@ -1,12 +1,18 @@
-import ./timeline { Blocks, Capacity }
+import ./timeline { Blocks, Capacity, Recorder }
 
 // A fill level, as an exact fraction, so that recorders of different sizes can be compared.
 pub data Fill { blocks: Blocks, capacity: Capacity } where blocks <= capacity
 
 pub const empty = Fill { blocks: 0, capacity: 1 }
+pub const full = Fill { blocks: 1, capacity: 1 }
 
 pub fn Fill.is_below(self, other: Fill) -> Bool {
   i128(@blocks) * other.capacity < i128(other.blocks) * @capacity
+}
+
+// The most that each recorder can hold without going above this level.
+pub fn Fill.limits(self, recorders: [Recorder]) -> List<Blocks> {
+  recorders.map(recorder => Blocks(i128(@blocks) * recorder.capacity / @capacity))
 }
 
 // This rounds down, so that 100.0% always means full.

@@ -1,0 +1,59 @@
+// The best that can be done on a small timeline, found by trying every schedule. It shares no code
+// with the planner or the replay.
+import ./samples { Sample }
+
+pub data Best {
+  lost: Int,
+  highest_fill: F64,
+  first_loss: Int?,  // The first period that no schedule gets through without loss.
+}
+
+pub type ShortSample = Sample where it.periods.size <= 6
+
+pub fn best_possible(sample: ShortSample) -> Best {
+  capacities = sample.recorders.map(recorder => recorder.stored + recorder.free)
+  start = sample.recorders.map(recorder => Int(recorder.stored))
+
+  // For each set of levels that can be reached, the least loss, and then the lowest peak, so far.
+  var reached = Map<List<Int>, (Int, F64)>(), first_loss: Int? = none
+  reached[start] = (0, fullest(start, capacities))
+  for p, period in sample.periods {
+    var next = Map<List<Int>, (Int, F64)>()
+    for levels, (lost, peak) in reached {
+      backlog = List.filled_by(3, r => levels[r] + period.recorded[r])
+      for left in ways_to_send(backlog, period.downlink) {
+        kept = List.filled_by(3, r => min(left[r], capacities[r]))
+        score = (lost + left.sum() - kept.sum(), max(peak, fullest(kept, capacities)))
+        if next.get(kept) is some(known) and known <= score { continue }
+        next[kept] = score
+      }
+    }
+
+    reached = next
+    if first_loss is none and reached.all((_, score) => score.0 > 0) { first_loss = p }
+  }
+
+  (lost, highest_fill) =
+    reached.values().min_by(score => score) else panic("sending nothing is possible")
+  Best { lost, highest_fill, first_loss }
+}
+
+// What may be left of the backlog after one period.
+fn ways_to_send(backlog: [Int], downlink: Int) -> List<[Int; 3]> {
+  var ways = List<[Int; 3]>()
+  for a in 0..=min(backlog[0], downlink) {
+    for b in 0..=min(backlog[1], downlink - a) {
+      for c in 0..=min(backlog[2], downlink - a - b) {
+        ways.push([backlog[0] - a, backlog[1] - b, backlog[2] - c])
+      }
+    }
+  }
+
+  ways
+}
+
+fn fullest(levels: [Int], capacities: [Int]) -> F64 {
+  var highest = 0.0
+  for r, level in levels { highest = max(highest, F64(level) / F64(capacities[r])) }
+  highest
+}
