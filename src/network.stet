@@ -3,16 +3,20 @@
 //   source --recorded--> (period, recorder) --limit--> (next period, recorder) ... --limit--> sink
 //                               |
 //                               +--> the period's transmitter --downlink--> sink
+//                               +--> dropped --allowance--> sink
 import graph
 import ./bottleneck { Bottleneck }
 import ./timeline { Blocks, Schedule, Timeline, max_blocks }
 
 // `stranded` counts the blocks that found no way through. If there are any, `bottleneck` is a
-// minimum cut, and that's its excess.
+// minimum cut, and without an allowance that's its excess.
 pub data Routing { schedule: Schedule, stranded: Int, bottleneck: Bottleneck }
 
+// Lets some blocks be dropped without counting as stranded, but none before `from_period`.
+pub data Allowance { blocks: Blocks, from_period: Size }
+
 // Sends or stores as many blocks as possible, if recorder r may hold `limits[r]` after each period.
-pub fn route(timeline: Timeline, limits: [Blocks]) -> Routing {
+pub fn route(timeline: Timeline, limits: [Blocks], allowance: Allowance? = none) -> Routing {
   require limits.size == timeline.recorders.size
 
   layout = Layout { width: limits.size, height: timeline.periods.size }
@@ -30,11 +34,16 @@ pub fn route(timeline: Timeline, limits: [Blocks]) -> Routing {
         limits[r],
       )
       row.push(edges.add(node, layout.transmitter(p), max_blocks))
+      if allowance is some(allowed) and p >= allowed.from_period {
+        _ = edges.add(node, dropped, max_blocks)
+      }
     }
 
     _ = edges.add(layout.transmitter(p), sink, period.downlink)
     send_edges.push(row)
   }
+
+  if allowance is some(allowed) { _ = edges.add(dropped, sink, allowed.blocks) }
 
   flow = edges.max_flow(layout.node_count())
   marked = List.filled_by(
@@ -52,7 +61,8 @@ pub fn route(timeline: Timeline, limits: [Blocks]) -> Routing {
 
 const source = 0
 const sink = 1
-const fixed_nodes = 2
+const dropped = 2
+const fixed_nodes = 3
 
 // Numbers the other nodes. Each period has one for each recorder, and then its transmitter.
 type Layout { width: Size, height: Size }

@@ -1,21 +1,52 @@
 // The new plan, which looks ahead across all the windows.
 import ./bottleneck { Bottleneck }
 import ./fill { Fill }
-import ./network { route }
+import ./network { Allowance, route }
 import ./timeline { Schedule, Timeline }
 
-// Finds the schedule with the lowest highest fill, and the bottleneck that rules out any lower
-// level. Returns none if even full recorders aren't enough.
+// A schedule, and the evidence that no other is better.
+pub data Proposal { schedule: Schedule, evidence: Evidence }
+
+pub type Evidence =
+  // Nothing is lost, and any lower level would leave this bottleneck with an excess.
+  | lowest_fill(Bottleneck)
+  // The excess of `total` is what's lost. `first` ends with the first period that must lose.
+  | least_loss(total: Bottleneck, first: Bottleneck)
+
+pub fn propose(timeline: Timeline) -> Proposal {
+  minimize_fill(timeline) else minimize_loss(timeline)
+}
+
+// Finds the schedule with the lowest highest fill, or none if full recorders aren't enough.
 //
 // Each round raises the level just enough to clear the last round's bottleneck. That can't
 // overshoot, and it takes far fewer flows than a binary search.
-fn minimize_fill(timeline: Timeline) -> (Schedule, Bottleneck)? {
+fn minimize_fill(timeline: Timeline) -> Proposal? {
   var level = fill.empty, bottleneck = Bottleneck { marked: [] }
   loop {
     routing = route(timeline, level.limits(timeline.recorders))
-    if routing.stranded == 0 { return (routing.schedule, bottleneck) }
+    if routing.stranded == 0 {
+      return Proposal { schedule: routing.schedule, evidence: :lowest_fill(bottleneck) }
+    }
+
     bottleneck = routing.bottleneck
     level = try lowest_level_to_clear(timeline, bottleneck)
+  }
+}
+
+// Finds a schedule that loses as few blocks as possible, and none before it has to.
+fn minimize_loss(timeline: Timeline) -> Proposal {
+  capacities = fill.full.limits(timeline.recorders)
+  whole = route(timeline, capacities)
+  first_loss =
+    least_where(timeline.periods.size - 1, p => route(timeline.through(p), capacities).stranded > 0)
+  first = route(timeline.through(first_loss), capacities)
+
+  // The schedule in `whole` loses just as few, but it may start losing them sooner.
+  allowance = Allowance { blocks: whole.stranded, from_period: first_loss }
+  Proposal {
+    schedule: route(timeline, capacities, allowance).schedule,
+    evidence: :least_loss(total: whole.bottleneck, first: first.bottleneck),
   }
 }
 

@@ -23,5 +23,10 @@ pub data Period {
 pub data Timeline { recorders: List<Recorder>, periods: List<Period> }
   where every period in periods { period.recorded.size == recorders.size }
 
+// The timeline as far as the end of period p.
+pub fn Timeline.through(self, p: Size) -> Timeline {
+  Timeline { recorders: @recorders, periods: @periods[..p + 1] }
+}
+
 // A downlink plan. `sent[p][r]` is what recorder r transmits in period p.
 pub data Schedule { sent: List<List<Blocks>> }
