@@ -21,3 +21,5 @@
 - The old rule chooses again for every block. It counts what the current period records, and a tie goes to the recorder that's listed first.
 - Observations and windows can be listed in any order. Observations that overlap add up, even on one recorder. Windows may touch, but a plan in which they overlap is refused.
 - A plan is refused if it has an unknown field, or two recorders with the same name.
+- The new plan leaves no window idle while a recorder holds a block.
+- Only the highest fill of all the recorders is minimized, so any one of them may get fuller than under the old rule. Every block is worth the same, so any one of them may lose more, too.

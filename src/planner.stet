@@ -14,7 +14,9 @@ pub type Evidence =
   | least_loss(total: Bottleneck, first: Bottleneck)
 
 pub fn propose(timeline: Timeline) -> Proposal {
-  minimize_fill(timeline) else minimize_loss(timeline)
+  var proposal = minimize_fill(timeline) else minimize_loss(timeline)
+  use_spare_downlink(timeline, edit proposal.schedule)
+  proposal
 }
 
 // Finds the schedule with the lowest highest fill, or none if full recorders aren't enough.
@@ -47,6 +49,33 @@ fn minimize_loss(timeline: Timeline) -> Proposal {
   Proposal {
     schedule: route(timeline, capacities, allowance).schedule,
     evidence: :least_loss(total: whole.bottleneck, first: first.bottleneck),
+  }
+}
+
+// A flow is as content to store a block as to send it, so it may leave a window idle. This gives
+// that time to the fullest recorders. No level is ever higher for it, so the schedule is still
+// best.
+fn use_spare_downlink(timeline: Timeline, edit schedule: Schedule) {
+  recorders = timeline.recorders
+  positions = List.filled_by(recorders.size, r => r)
+  var levels = recorders.map(recorder => Int(recorder.stored))
+  for p, period in timeline.periods {
+    edit sent = schedule.sent[p]
+    for r in positions {
+      levels[r] += period.recorded[r]
+
+      // Some of these blocks may have gone in earlier spare time.
+      sent[r] = min(sent[r], levels[r])
+      levels[r] -= sent[r]
+    }
+
+    var spare = period.downlink - sent.sum()
+    for r in positions.sorted_by(each => -F64(levels[each]) / F64(recorders[each].capacity)) {
+      extra = min(spare, levels[r])
+      spare -= extra
+      sent[r] += extra
+      levels[r] = min(levels[r] - extra, recorders[r].capacity)
+    }
   }
 }
 

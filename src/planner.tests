@@ -1,6 +1,7 @@
 import ./exhaustive { ShortSample, best_possible }
+import ./legacy { Legacy }
 import ./replay { highest_fill, replay, total_lost }
-import ./samples { timeline_of }
+import ./samples { Sample, timeline_of }
 
 test "a window is shared so that the later peaks are level" {
   timeline = timeline_of([100, 200], [(60, [50, 50]), (0, [0, 80])])
@@ -32,4 +33,21 @@ test "no schedule loses less, loses later or has a lower highest fill" (sample: 
       expect total_lost(replay(before, Schedule { sent: schedule.sent[..p] })) == 0
     }
   }
+}
+
+test "a window is only idle once every recorder is empty" (sample: Sample) {
+  timeline = sample.timeline()
+  sent = propose(timeline).schedule.sent
+  for p, period in timeline.periods {
+    accounts = replay(timeline.through(p), Schedule { sent: sent[..p + 1] })
+    expect sent[p].sum() == period.downlink or accounts.all(account => account.stored == 0)
+  }
+}
+
+test "the new plan never loses more than the old one, or has a higher peak" (sample: Sample) {
+  timeline = sample.timeline()
+  before = replay(timeline, Legacy.fullest_first(timeline))
+  after = replay(timeline, propose(timeline).schedule)
+  expect total_lost(after) <= total_lost(before)
+  expect not highest_fill(timeline, before).is_below(highest_fill(timeline, after))
 }
