@@ -15,6 +15,13 @@ pub fn Fill.limits(self, recorders: [Recorder]) -> List<Blocks> {
   recorders.map(recorder => Blocks(i128(@blocks) * recorder.capacity / @capacity))
 }
 
+// The most that each recorder can hold without reaching this level.
+pub fn Fill.limits_below(self, recorders: [Recorder]) -> List<Blocks> {
+  require @blocks > 0
+
+  recorders.map(recorder => Blocks((i128(@blocks) * recorder.capacity - 1) / @capacity))
+}
+
 // This rounds down, so that 100.0% always means full.
 pub fn Fill.percent(self) -> Text {
   tenths = @blocks * 1000 / @capacity

@@ -5,8 +5,15 @@ import ./rules {
 }
 import ./timeline { Blocks, Schedule, Timeline }
 
-// What became of one recorder's blocks. `peak` is the most that it ever held.
-pub data Account { produced: Int, sent: Int, stored: Blocks, lost: Int, peak: Blocks }
+// What became of one recorder's blocks.
+pub data Account {
+  produced: Int,
+  sent: Int,
+  stored: Blocks,
+  lost: Int,
+  peak: Blocks,               // The most that it ever held.
+  periods_before_loss: Size,  // This is all of them if it lost nothing.
+}
 
 pub type Violation = wrong_shape | beyond_window | not_recorded
 
@@ -58,6 +65,7 @@ pub spec fn describes(
     and account.stored == stored_after(timeline, schedule, r, n)
     and account.lost == lost_by(timeline, schedule, r, n)
     and account.peak == rules.peak_by(timeline, schedule, r, n)
+    and lost_by(timeline, schedule, r, account.periods_before_loss) == 0
 }
 
 fn check_windows(timeline: Timeline, schedule: Schedule) {
@@ -81,7 +89,15 @@ fn replay_recorder(timeline: Timeline, schedule: Schedule, r: Size) -> Account {
 
   recorder = timeline.recorders[r]
   start = recorder.stored
-  var account = Account { produced: start, sent: 0, stored: start, lost: 0, peak: start }
+  var account = Account {
+    produced: start,
+    sent: 0,
+    stored: start,
+    lost: 0,
+    peak: start,
+    periods_before_loss: 0,
+  }
+
   for p, period in timeline.periods {
     invariant describes(account, timeline, schedule, r, p)
     invariant account.produced == account.sent + account.stored + account.lost
@@ -96,6 +112,7 @@ fn replay_recorder(timeline: Timeline, schedule: Schedule, r: Size) -> Account {
     account.stored = min(left, recorder.capacity)
     account.lost += left - account.stored
     account.peak = max(account.peak, account.stored)
+    if account.lost == 0 { account.periods_before_loss = p + 1 }
   }
 
   account

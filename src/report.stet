@@ -7,7 +7,7 @@ import ./timeline { Timeline }
 pub fn accounts_table(timeline: Timeline, accounts: [Account]) -> Text {
   var rows: List<List<Text>> = [["recorder", "produced", "sent", "stored", "lost", "highest fill"]]
   for r, account in accounts {
-    Account { produced, sent, stored, lost, peak } = account
+    Account { produced, sent, stored, lost, peak, .. } = account
     recorder = timeline.recorders[r]
     highest = Fill { blocks: peak, capacity: recorder.capacity }
     rows.push([recorder.name, "{produced}", "{sent}", "{stored}", "{lost}", highest.percent()])

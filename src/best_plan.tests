@@ -1,0 +1,53 @@
+import ./planner { propose }
+import ./samples { Sample, timeline_of }
+import ./timeline { Blocks, Capacity, max_blocks }
+
+// Checks another schedule against the planner's evidence.
+fn accepts(timeline: Timeline, sent: List<List<Blocks>>) -> Bool {
+  verify(timeline, Proposal { ..propose(timeline), schedule: Schedule { sent } }) is not none
+}
+
+test "a schedule that's impossible, or one block too full, is refused" {
+  timeline = timeline_of([100, 200], [(60, [50, 50]), (0, [0, 80])])
+  expect accepts(timeline, [[10, 50], [0, 0]])
+  expect not accepts(timeline, [[11, 50], [0, 0]])
+  expect not accepts(timeline, [[11, 49], [0, 0]])
+}
+
+test "a schedule that loses too much, or too soon, is refused" {
+  timeline = timeline_of([4, 4], [(3, [4, 4]), (0, [2, 0]), (0, [0, 2])])
+  expect accepts(timeline, [[2, 1], [0, 0], [0, 0]])
+  expect not accepts(timeline, [[2, 0], [0, 0], [0, 0]])
+  expect not accepts(timeline, [[1, 2], [0, 0], [0, 0]])
+}
+
+test "the planner's evidence is accepted for small numbers" (sample: Sample) {
+  expect verify(sample.timeline(), propose(sample.timeline())) is not none
+}
+
+// Forty of these periods stay within the limit on a plan's blocks.
+type Large = Int where 0 <= it <= max_blocks / 120
+type LargePeriods = List<(Large, [Large; 3])> where it.size <= 40
+
+test "the planner's evidence is accepted for large numbers" (
+  capacities: [Capacity; 3],
+  periods: LargePeriods,
+) {
+  var rows = List<(Blocks, List<Blocks>)>()
+  for (downlink, [a, b, c]) in periods { rows.push((downlink * 3, [a, b, c])) }
+  timeline = timeline_of(capacities, rows)
+  expect verify(timeline, propose(timeline)) is not none
+}
+
+test "the planner's evidence is accepted at the extremes" {
+  timeline = each(
+    timeline_of([], []),
+    timeline_of([], [(5, [])]),
+    timeline_of([5], []),
+    timeline_of([1], [(max_blocks, [max_blocks])]),
+    timeline_of([1], [(0, [max_blocks])]),
+    timeline_of([max_blocks], [(0, [max_blocks]), (max_blocks, [0])]),
+  )
+
+  expect verify(timeline, propose(timeline)) is not none
+}
