@@ -1,8 +1,7 @@
 import cli
 import io
-import ./legacy { Legacy }
+import ./comparison { compare }
 import ./plan_file
-import ./replay { replay }
 import ./report
 
 // Shares a probe's transmission windows among its recorders.
@@ -12,6 +11,7 @@ data Options {
 
 Options is cli.Cli { plan as "PLAN" }
 
+const exit_unavoidable_loss = 1
 const exit_bad_input = 2
 const exit_output_lost = 3
 
@@ -21,10 +21,10 @@ fn main() -> u8 {
     return io.report(exit_bad_input, "downlink: {e}")
   }
 
-  accounts = replay(timeline, Legacy.fullest_first(timeline))
-  io.write_stdout(report.accounts_table(timeline, accounts)) catch e {
+  plans = compare(timeline)
+  io.write_stdout(report.render(timeline, plans)) catch e {
     return io.report(exit_output_lost, "downlink: the output is incomplete: {e}")
   }
 
-  0
+  if plans.new_plan.first_loss is none { 0 } else { exit_unavoidable_loss }
 }
