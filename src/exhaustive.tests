@@ -21,7 +21,7 @@ pub fn best_possible(sample: ShortSample) -> Best {
     var next = Map<List<Int>, (Int, F64)>()
     for levels, (lost, peak) in reached {
       backlog = List.filled_by(3, r => levels[r] + period.recorded[r])
-      for left in ways_to_send(backlog, period.downlink) {
+      for left in ways_to_send(backlog, period.downlink else 0) {
         kept = List.filled_by(3, r => min(left[r], capacities[r]))
         score = (lost + left.sum() - kept.sum(), max(peak, fullest(kept, capacities)))
         if next.get(kept) is some(known) and known <= score { continue }

@@ -21,7 +21,7 @@ pub type Several = Int where 0 <= it <= 9
 // A timeline to generate. Its numbers are small, so that ties and overflows are common.
 pub data Sample { recorders: [SampleRecorder; 3], periods: List<SamplePeriod> }
 pub data SampleRecorder { stored: Few, free: Several } where stored + free > 0
-pub data SamplePeriod { downlink: Several, recorded: [Few; 3] }
+pub data SamplePeriod { downlink: Several?, recorded: [Few; 3] }  // A gap has no downlink.
 
 pub fn Sample.timeline(self) -> Timeline {
   recorders = List.filled_by(3, r => {
@@ -31,7 +31,7 @@ pub fn Sample.timeline(self) -> Timeline {
 
   periods = List.filled_by(@periods.size, p => {
     SamplePeriod { downlink, recorded: [a, b, c] } = @periods[p]
-    Period { start: u32(p), end: u32(p + 1), downlink, recorded: [a, b, c] }
+    Period { start: u32(p), end: u32(p + 1), downlink: downlink else 0, recorded: [a, b, c] }
   })
 
   Timeline { recorders, periods }
