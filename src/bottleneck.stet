@@ -1,5 +1,8 @@
 // The reason that no schedule can do better, in a form that can be checked without the flow solver.
-import ./timeline { Blocks, Timeline }
+import ./rules {
+  downlink_in, is_possible, lost_by, recorded_in, stored_after, stored_at_start, total_lost_by,
+}
+import ./timeline { Blocks, Schedule, Timeline }
 
 // Some stretches of time for each recorder: `marked[p][r]` says whether period p is in one of
 // recorder r's. It may cover only the first few periods.
@@ -16,21 +19,166 @@ fn Bottleneck.has(self, r: Int, p: Int) -> Bool {
 // `limits[r]`. It's zero or less if there may be room for them all.
 pub fn Bottleneck.excess(self, timeline: Timeline, limits: [Blocks]) -> Int {
   require @marked.size <= timeline.periods.size, limits.size == timeline.recorders.size
+  claim result == @excess_by(timeline, limits, @marked.size)
 
   var excess = 0
   for r, recorder in timeline.recorders {
+    invariant excess == @opening(timeline, r)
+
     if @has(r, 0) { excess += recorder.stored }
   }
 
   for p in 0..@marked.size {
+    invariant excess == @excess_by(timeline, limits, p)
+
     period = timeline.periods[p]
-    if @marked[p].has(true) { excess -= period.downlink }
     for r, recorded in period.recorded {
+      invariant excess == @excess_by(timeline, limits, p) + @gain(timeline, limits, p, r)
+
       if @has(r, p) {
         excess += if @has(r, p + 1) { recorded } else { recorded - limits[r] }
       }
     }
+
+    if @marked[p].has(true) { excess -= period.downlink }
   }
 
   excess
+}
+
+// The rest of this file defines the excess for claims, and proves that it has to be lost.
+
+spec fn Bottleneck.covers(self, r: Int, p: Int) -> Bool {
+  @marked.get(p) is some(row) and row.get(r) == true
+}
+
+// The excess of the first n periods.
+pub spec fn Bottleneck.excess_by(self, timeline: Timeline, limits: [Blocks], n: Int) -> Int {
+  count = timeline.recorders.size
+  if n <= 0 { return @opening(timeline, count) }
+
+  has_mark = @marked.get(n - 1) is some(row) and row.has(true)
+  sendable = if has_mark { downlink_in(timeline, n - 1) } else { 0 }
+  @excess_by(timeline, limits, n - 1) + @gain(timeline, limits, n - 1, count) - sendable
+}
+
+// What the first `count` recorders bring to the excess at the start.
+spec fn Bottleneck.opening(self, timeline: Timeline, count: Int) -> Int {
+  if count <= 0 { return 0 }
+  r = count - 1
+  @opening(timeline, r) + if @covers(r, 0) { stored_at_start(timeline, r) } else { 0 }
+}
+
+// What the first `count` recorders add to the excess in period p.
+spec fn Bottleneck.gain(self, timeline: Timeline, limits: [Blocks], p: Int, count: Int) -> Int {
+  if count <= 0 { return 0 }
+  r = count - 1
+  storable = if @covers(r, p + 1) { 0 } else { limits.get(r) else 0 }
+  @gain(timeline, limits, p, r)
+    + if @covers(r, p) { recorded_in(timeline, r, p) - storable } else { 0 }
+}
+
+// What the first `count` recorders have lost after n periods, or hold in an unfinished stretch.
+spec fn Bottleneck.trapped(
+  self,
+  timeline: Timeline,
+  schedule: Schedule,
+  n: Int,
+  count: Int,
+) -> Int {
+  if count <= 0 { return 0 }
+  r = count - 1
+  held = if @covers(r, n) { stored_after(timeline, schedule, r, n) } else { 0 }
+  @trapped(timeline, schedule, n, r) + lost_by(timeline, schedule, r, n) + held
+}
+
+// Whether the schedule is possible, and recorder r never holds more than `limits[r]`.
+pub spec fn keeps_within(timeline: Timeline, schedule: Schedule, limits: [Blocks]) -> Bool {
+  is_possible(timeline, schedule)
+    and limits.size == timeline.recorders.size
+    and every r, limit in limits {
+      every n in 0..=timeline.periods.size { stored_after(timeline, schedule, r, n) <= limit }
+    }
+}
+
+// Any schedule that keeps within the limits has lost the excess by the time the bottleneck ends.
+pub proof fn excess_is_lost(
+  bottleneck: Bottleneck,
+  timeline: Timeline,
+  schedule: Schedule,
+  limits: [Blocks],
+) {
+  require keeps_within(timeline, schedule, limits), bottleneck.marked.size <= timeline.periods.size
+  claim bottleneck.excess_by(timeline, limits, bottleneck.marked.size)
+    <= total_lost_by(timeline, schedule, bottleneck.marked.size)
+
+  excess_is_trapped(bottleneck, timeline, schedule, limits, bottleneck.marked.size)
+  trapped_is_lost(bottleneck, timeline, schedule, timeline.recorders.size)
+}
+
+proof fn excess_is_trapped(
+  bottleneck: Bottleneck,
+  timeline: Timeline,
+  schedule: Schedule,
+  limits: [Blocks],
+  n: Int,
+) {
+  require keeps_within(timeline, schedule, limits),
+    0 <= n <= bottleneck.marked.size <= timeline.periods.size
+  claim bottleneck.excess_by(timeline, limits, n)
+    <= bottleneck.trapped(timeline, schedule, n, limits.size)
+
+  if n == 0 {
+    opening_is_trapped(bottleneck, timeline, schedule, limits.size)
+  } else {
+    excess_is_trapped(bottleneck, timeline, schedule, limits, n - 1)
+    gain_is_trapped_or_sent(bottleneck, timeline, schedule, limits, n - 1, limits.size)
+  }
+}
+
+proof fn opening_is_trapped(
+  bottleneck: Bottleneck,
+  timeline: Timeline,
+  schedule: Schedule,
+  count: Int,
+) {
+  require count <= timeline.recorders.size
+  claim bottleneck.opening(timeline, count) == bottleneck.trapped(timeline, schedule, 0, count)
+
+  if count > 0 {
+    opening_is_trapped(bottleneck, timeline, schedule, count - 1)
+  }
+}
+
+proof fn gain_is_trapped_or_sent(
+  bottleneck: Bottleneck,
+  timeline: Timeline,
+  schedule: Schedule,
+  limits: [Blocks],
+  p: Int,
+  count: Int,
+) {
+  require keeps_within(timeline, schedule, limits), 0 <= count <= limits.size
+  require 0 <= p < bottleneck.marked.size <= timeline.periods.size
+  claim bottleneck.trapped(timeline, schedule, p, count)
+      + bottleneck.gain(timeline, limits, p, count)
+    <= bottleneck.trapped(timeline, schedule, p + 1, count)
+      + if bottleneck.marked[p].has(true) { schedule.sent[p][..count].sum() } else { 0 }
+
+  if count > 0 {
+    gain_is_trapped_or_sent(bottleneck, timeline, schedule, limits, p, count - 1)
+  }
+}
+
+proof fn trapped_is_lost(
+  bottleneck: Bottleneck,
+  timeline: Timeline,
+  schedule: Schedule,
+  count: Int,
+) {
+  require count <= timeline.recorders.size
+  claim bottleneck.trapped(timeline, schedule, bottleneck.marked.size, count)
+    == range_list(0, count).sum(r => lost_by(timeline, schedule, r, bottleneck.marked.size))
+
+  if count > 0 { trapped_is_lost(bottleneck, timeline, schedule, count - 1) }
 }

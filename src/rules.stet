@@ -51,6 +51,10 @@ pub spec fn lost_by(timeline: Timeline, schedule: Schedule, r: Int, n: Int) -> I
   lost_by(timeline, schedule, r, n - 1) + max(overflow, 0)
 }
 
+pub spec fn total_lost_by(timeline: Timeline, schedule: Schedule, n: Int) -> Int {
+  range_list(0, timeline.recorders.size).sum(r => lost_by(timeline, schedule, r, n))
+}
+
 pub spec fn peak_by(timeline: Timeline, schedule: Schedule, r: Int, n: Int) -> Int {
   claim every earlier in 0..=n { stored_after(timeline, schedule, r, earlier) <= result }
 
