@@ -1,15 +1,33 @@
 // Checks the planner's evidence, so that nothing else has to trust the planner or the flow solver.
-import ./bottleneck { Bottleneck }
+import ./bottleneck { Bottleneck, excess_is_lost }
 import ./fill { Fill }
 import ./planner { Proposal }
-import ./replay { Account, highest_fill, replay, total_lost }
+import ./replay { Account, are_accounts_of, highest_fill, replay, total_lost }
+import ./rules { all_lose, is_possible, loss_only_grows, total_lost_by }
 import ./timeline { Schedule, Timeline }
 
 // A schedule that no other beats. `first_loss` is the period in which loss can't be avoided.
 pub data BestPlan { schedule: Schedule, accounts: List<Account>, first_loss: Size? }
 
+pub spec fn is_best(plan: BestPlan, timeline: Timeline) -> Bool {
+  end = timeline.periods.size
+  lost = total_lost_by(timeline, plan.schedule, end)
+  is_verdict_true = if plan.first_loss is some(p) {
+    p < end and all_lose(timeline, 1, p + 1) and total_lost_by(timeline, plan.schedule, p) == 0
+  } else {
+    lost == 0
+  }
+
+  is_possible(timeline, plan.schedule)
+    and are_accounts_of(plan.accounts, timeline, plan.schedule)
+    and all_lose(timeline, lost, end)
+    and is_verdict_true
+}
+
 // Returns none unless the schedule can be carried out and the evidence shows that it's the best.
 pub fn verify(timeline: Timeline, proposal: Proposal) -> BestPlan? {
+  claim if result is some(plan) { is_best(plan, timeline) }
+
   schedule = proposal.schedule
   accounts = replay(timeline, schedule) catch _ { return none }
   match proposal.evidence {
@@ -23,6 +41,12 @@ pub fn verify(timeline: Timeline, proposal: Proposal) -> BestPlan? {
       if not must_lose(timeline, total_lost(accounts), total) { return none }
       if not must_lose(timeline, 1, first) { return none }
       if accounts.any(account => account.periods_before_loss < first_loss) { return none }
+      prove every r, account in accounts {
+        rules.lost_by(timeline, schedule, r, first_loss) == 0
+      } by {
+        loss_only_grows(timeline, schedule, first_loss, account.periods_before_loss)
+      }
+
       BestPlan { schedule, accounts, first_loss }
     }
   }
@@ -30,7 +54,24 @@ pub fn verify(timeline: Timeline, proposal: Proposal) -> BestPlan? {
 
 // Whether the bottleneck shows that every schedule has lost this many blocks by the time it ends.
 fn must_lose(timeline: Timeline, blocks: Int, bottleneck: Bottleneck) -> Bool {
-  bottleneck.excess(timeline, fill.full.limits(timeline.recorders)) >= blocks
+  claim if result { bottleneck.marked.size <= timeline.periods.size }
+  claim if result { all_lose(timeline, blocks, bottleneck.marked.size) }
+  claim if result { all_lose(timeline, blocks, timeline.periods.size) }
+
+  capacities = timeline.capacities()
+  excess = bottleneck.excess(timeline, capacities)
+  prove every other: Schedule {
+    if is_possible(timeline, other) {
+      excess
+        <= total_lost_by(timeline, other, bottleneck.marked.size)
+        <= total_lost_by(timeline, other, timeline.periods.size)
+    }
+  } by {
+    excess_is_lost(bottleneck, timeline, other, capacities)
+    loss_only_grows(timeline, other, bottleneck.marked.size, timeline.periods.size)
+  }
+
+  excess >= blocks
 }
 
 // Whether every schedule that loses nothing is shown to fill some recorder to this level.

@@ -24,6 +24,6 @@ test "the bottleneck explains every stranded block" (
 
 test "at full capacity, the stranded blocks are the ones that a replay loses" (sample: Sample) {
   timeline = sample.timeline()
-  routing = route(timeline, timeline.recorders.map(recorder => Blocks(recorder.capacity)))
+  routing = route(timeline, timeline.capacities())
   expect total_lost(replay(timeline, routing.schedule)) == routing.stranded
 }

@@ -38,7 +38,7 @@ fn minimize_fill(timeline: Timeline) -> Proposal? {
 
 // Finds a schedule that loses as few blocks as possible, and none before it has to.
 fn minimize_loss(timeline: Timeline) -> Proposal {
-  capacities = fill.full.limits(timeline.recorders)
+  capacities = timeline.capacities()
   whole = route(timeline, capacities)
   first_loss =
     least_where(timeline.periods.size - 1, p => route(timeline.through(p), capacities).stranded > 0)

@@ -1,7 +1,8 @@
 // Plays a schedule through, and accounts for every block. It trusts neither planner.
 import ./fill { Fill }
 import ./rules {
-  fits_windows, is_possible, lost_by, produced_by, sends_only_what_it_has, sent_by, stored_after,
+  fits_windows, is_possible, lost_by, peak_by, produced_by, sends_only_what_it_has, sent_by,
+  stored_after, total_lost_by,
 }
 import ./timeline { Blocks, Schedule, Timeline }
 
@@ -20,11 +21,7 @@ pub type Violation = wrong_shape | beyond_window | not_recorded
 // Returns an account for each recorder.
 pub fn replay(timeline: Timeline, schedule: Schedule) -> List<Account> {
   claim succeeds == is_possible(timeline, schedule)
-  claim if succeeds {
-    result.size == timeline.recorders.size and every r, account in result {
-      describes(account, timeline, schedule, r, timeline.periods.size)
-    }
-  }
+  claim if succeeds { are_accounts_of(result, timeline, schedule) }
 
   // Every block is counted exactly once.
   claim if succeeds {
@@ -35,7 +32,13 @@ pub fn replay(timeline: Timeline, schedule: Schedule) -> List<Account> {
 
   check_windows(timeline, schedule)
   var accounts = List<Account>()
-  for r in 0..timeline.recorders.size { accounts.push(replay_recorder(timeline, schedule, r)) }
+  for r in 0..timeline.recorders.size {
+    invariant accounts.sum(account => account.lost)
+      == range_list(0, r).sum(each => lost_by(timeline, schedule, each, timeline.periods.size))
+
+    accounts.push(replay_recorder(timeline, schedule, r))
+  }
+
   accounts
 }
 
@@ -52,6 +55,13 @@ pub fn highest_fill(timeline: Timeline, accounts: [Account]) -> Fill {
 
 pub fn total_lost(accounts: [Account]) -> Int { accounts.sum(account => account.lost) }
 
+pub spec fn are_accounts_of(accounts: [Account], timeline: Timeline, schedule: Schedule) -> Bool {
+  end = timeline.periods.size
+  accounts.size == timeline.recorders.size
+    and accounts.sum(account => account.lost) == total_lost_by(timeline, schedule, end)
+    and every r, account in accounts { describes(account, timeline, schedule, r, end) }
+}
+
 // Whether this is recorder r's account after n periods.
 pub spec fn describes(
   account: Account,
@@ -64,7 +74,7 @@ pub spec fn describes(
     and account.sent == sent_by(schedule, r, n)
     and account.stored == stored_after(timeline, schedule, r, n)
     and account.lost == lost_by(timeline, schedule, r, n)
-    and account.peak == rules.peak_by(timeline, schedule, r, n)
+    and account.peak == peak_by(timeline, schedule, r, n)
     and lost_by(timeline, schedule, r, account.periods_before_loss) == 0
 }
 

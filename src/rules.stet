@@ -37,6 +37,8 @@ pub spec fn sent_by(schedule: Schedule, r: Int, n: Int) -> Int {
 }
 
 pub spec fn stored_after(timeline: Timeline, schedule: Schedule, r: Int, n: Int) -> Int {
+  claim result <= capacity_of(timeline, r)
+
   if n <= 0 { return stored_at_start(timeline, r) }
   change = recorded_in(timeline, r, n - 1) - sent_in(schedule, r, n - 1)
   min(stored_after(timeline, schedule, r, n - 1) + change, capacity_of(timeline, r))
@@ -76,6 +78,30 @@ pub spec fn sends_only_what_it_has(timeline: Timeline, schedule: Schedule, r: In
 pub spec fn is_possible(timeline: Timeline, schedule: Schedule) -> Bool {
   fits_windows(timeline, schedule)
     and every r in 0..timeline.recorders.size { sends_only_what_it_has(timeline, schedule, r) }
+}
+
+// Whether every possible schedule has lost at least this many blocks after n periods.
+pub spec fn all_lose(timeline: Timeline, blocks: Int, n: Int) -> Bool {
+  every other: Schedule {
+    if is_possible(timeline, other) { total_lost_by(timeline, other, n) >= blocks }
+  }
+}
+
+pub proof fn loss_only_grows(timeline: Timeline, schedule: Schedule, n: Int, later: Int) {
+  require n <= later
+  decreases later - n
+  claim every r: Int {
+    lost_by(timeline, schedule, r, n) <= lost_by(timeline, schedule, r, later)
+  }
+
+  claim total_lost_by(timeline, schedule, n) <= total_lost_by(timeline, schedule, later)
+
+  if n < later { loss_only_grows(timeline, schedule, n, later - 1) }
+  sum_le(
+    range_list(0, timeline.recorders.size),
+    r => lost_by(timeline, schedule, r, n),
+    r => lost_by(timeline, schedule, r, later),
+  )
 }
 
 pub proof fn nothing_is_sent_early(timeline: Timeline, schedule: Schedule, r: Int, n: Int) {

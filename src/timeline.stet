@@ -23,6 +23,10 @@ pub data Period {
 pub data Timeline { recorders: List<Recorder>, periods: List<Period> }
   where every period in periods { period.recorded.size == recorders.size }
 
+pub fn Timeline.capacities(self) -> List<Blocks> {
+  @recorders.map(recorder => Blocks(recorder.capacity))
+}
+
 // The timeline as far as the end of period p.
 pub fn Timeline.through(self, p: Size) -> Timeline {
   Timeline { recorders: @recorders, periods: @periods[..p + 1] }
