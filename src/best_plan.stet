@@ -1,9 +1,12 @@
 // Checks the planner's evidence, so that nothing else has to trust the planner or the flow solver.
-import ./bottleneck { Bottleneck, excess_is_lost }
+import ./bottleneck { Bottleneck, excess_is_lost, keeps_within }
 import ./fill { Fill }
 import ./planner { Proposal }
 import ./replay { Account, are_accounts_of, highest_fill, replay, total_lost }
-import ./rules { all_lose, is_possible, loss_only_grows, total_lost_by }
+import ./rules {
+  all_lose, all_reach, has_lowest_fill, is_lossless, is_possible, loss_only_grows, lost_by, reaches,
+  stored_after, total_lost_by,
+}
 import ./timeline { Schedule, Timeline }
 
 // A schedule that no other beats. `first_loss` is the period in which loss can't be avoided.
@@ -15,7 +18,7 @@ pub spec fn is_best(plan: BestPlan, timeline: Timeline) -> Bool {
   is_verdict_true = if plan.first_loss is some(p) {
     p < end and all_lose(timeline, 1, p + 1) and total_lost_by(timeline, plan.schedule, p) == 0
   } else {
-    lost == 0
+    lost == 0 and has_lowest_fill(timeline, plan.schedule)
   }
 
   is_possible(timeline, plan.schedule)
@@ -33,7 +36,8 @@ pub fn verify(timeline: Timeline, proposal: Proposal) -> BestPlan? {
   match proposal.evidence {
     :lowest_fill(bottleneck) => {
       if total_lost(accounts) > 0 { return none }
-      if not must_reach(timeline, highest_fill(timeline, accounts), bottleneck) { return none }
+      highest = highest_fill(timeline, accounts)
+      if not must_reach(timeline, highest, bottleneck) { return none }
       BestPlan { schedule, accounts, first_loss: none }
     }
     :least_loss(total, first) => {
@@ -41,9 +45,7 @@ pub fn verify(timeline: Timeline, proposal: Proposal) -> BestPlan? {
       if not must_lose(timeline, total_lost(accounts), total) { return none }
       if not must_lose(timeline, 1, first) { return none }
       if accounts.any(account => account.periods_before_loss < first_loss) { return none }
-      prove every r, account in accounts {
-        rules.lost_by(timeline, schedule, r, first_loss) == 0
-      } by {
+      prove every r, account in accounts { lost_by(timeline, schedule, r, first_loss) == 0 } by {
         loss_only_grows(timeline, schedule, first_loss, account.periods_before_loss)
       }
 
@@ -76,12 +78,31 @@ fn must_lose(timeline: Timeline, blocks: Int, bottleneck: Bottleneck) -> Bool {
 
 // Whether every schedule that loses nothing is shown to fill some recorder to this level.
 fn must_reach(timeline: Timeline, level: Fill, bottleneck: Bottleneck) -> Bool {
+  claim if result { all_reach(timeline, level) }
+
   if level.blocks == 0 { return true }
 
   limits = level.limits_below(timeline.recorders)
+  prove every other: Schedule {
+    if is_possible(timeline, other) and not reaches(timeline, other, level) {
+      keeps_within(timeline, other, limits)
+    }
+  }
+
   for r, recorder in timeline.recorders {
+    prove every other: Schedule { stored_after(timeline, other, r, 0) == recorder.stored }
     if recorder.stored > limits[r] { return true }
   }
 
-  bottleneck.excess(timeline, limits) > 0
+  excess = bottleneck.excess(timeline, limits)
+  prove every other: Schedule {
+    if keeps_within(timeline, other, limits) {
+      excess <= total_lost_by(timeline, other, timeline.periods.size)
+    }
+  } by {
+    excess_is_lost(bottleneck, timeline, other, limits)
+    loss_only_grows(timeline, other, bottleneck.marked.size, timeline.periods.size)
+  }
+
+  excess > 0
 }

@@ -10,6 +10,14 @@ pub fn Fill.is_below(self, other: Fill) -> Bool {
   i128(@blocks) * other.capacity < i128(other.blocks) * @capacity
 }
 
+pub spec fn Fill.is_at_least(self, blocks: Int, capacity: Int) -> Bool {
+  @blocks * capacity >= blocks * @capacity
+}
+
+pub spec fn Fill.is_at_most(self, blocks: Int, capacity: Int) -> Bool {
+  @blocks * capacity <= blocks * @capacity
+}
+
 // The most that each recorder can hold without going above this level.
 pub fn Fill.limits(self, recorders: [Recorder]) -> List<Blocks> {
   recorders.map(recorder => Blocks(i128(@blocks) * recorder.capacity / @capacity))
@@ -18,6 +26,8 @@ pub fn Fill.limits(self, recorders: [Recorder]) -> List<Blocks> {
 // The most that each recorder can hold without reaching this level.
 pub fn Fill.limits_below(self, recorders: [Recorder]) -> List<Blocks> {
   require @blocks > 0
+  claim result.size == recorders.size
+  claim every r, limit in result { @is_at_most(limit + 1, recorders[r].capacity) }
 
   recorders.map(recorder => Blocks((i128(@blocks) * recorder.capacity - 1) / @capacity))
 }

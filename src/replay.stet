@@ -1,8 +1,8 @@
 // Plays a schedule through, and accounts for every block. It trusts neither planner.
 import ./fill { Fill }
 import ./rules {
-  fits_windows, is_possible, lost_by, peak_by, produced_by, sends_only_what_it_has, sent_by,
-  stored_after, total_lost_by,
+  capacity_of, fits_windows, is_possible, lost_by, peak_by, produced_by, sends_only_what_it_has,
+  sent_by, stored_after, total_lost_by,
 }
 import ./timeline { Blocks, Schedule, Timeline }
 
@@ -44,8 +44,14 @@ pub fn replay(timeline: Timeline, schedule: Schedule) -> List<Account> {
 
 // The highest level that any recorder reached.
 pub fn highest_fill(timeline: Timeline, accounts: [Account]) -> Fill {
+  claim every r, account in accounts { result.is_at_least(account.peak, capacity_of(timeline, r)) }
+
   var highest = fill.empty
   for r, account in accounts {
+    invariant every seen in 0..r {
+      highest.is_at_least(accounts[seen].peak, capacity_of(timeline, seen))
+    }
+
     peak = Fill { blocks: account.peak, capacity: timeline.recorders[r].capacity }
     if highest.is_below(peak) { highest = peak }
   }

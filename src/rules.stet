@@ -2,6 +2,7 @@
 //
 // Here r is a recorder's position, p is a period's, and n is the number of periods that have
 // passed.
+import ./fill { Fill }
 import ./timeline { Schedule, Timeline }
 
 pub spec fn capacity_of(timeline: Timeline, r: Int) -> Int {
@@ -84,6 +85,42 @@ pub spec fn is_possible(timeline: Timeline, schedule: Schedule) -> Bool {
 pub spec fn all_lose(timeline: Timeline, blocks: Int, n: Int) -> Bool {
   every other: Schedule {
     if is_possible(timeline, other) { total_lost_by(timeline, other, n) >= blocks }
+  }
+}
+
+// Whether no recorder ever goes above this level.
+pub spec fn stays_within(timeline: Timeline, schedule: Schedule, level: Fill) -> Bool {
+  every r in 0..timeline.recorders.size {
+    level.is_at_least(
+      peak_by(timeline, schedule, r, timeline.periods.size),
+      capacity_of(timeline, r),
+    )
+  }
+}
+
+// Whether some recorder gets as full as this level.
+pub spec fn reaches(timeline: Timeline, schedule: Schedule, level: Fill) -> Bool {
+  level.blocks == 0 or any r in 0..timeline.recorders.size {
+    any n in 0..=timeline.periods.size {
+      level.is_at_most(stored_after(timeline, schedule, r, n), capacity_of(timeline, r))
+    }
+  }
+}
+
+pub spec fn is_lossless(timeline: Timeline, schedule: Schedule) -> Bool {
+  is_possible(timeline, schedule) and total_lost_by(timeline, schedule, timeline.periods.size) == 0
+}
+
+// Whether every schedule that loses nothing reaches this level.
+pub spec fn all_reach(timeline: Timeline, level: Fill) -> Bool {
+  every other: Schedule {
+    if is_lossless(timeline, other) { reaches(timeline, other, level) }
+  }
+}
+
+pub spec fn has_lowest_fill(timeline: Timeline, schedule: Schedule) -> Bool {
+  any level: Fill {
+    stays_within(timeline, schedule, level) and all_reach(timeline, level)
   }
 }
 
