@@ -70,6 +70,8 @@ fn must_lose(timeline: Timeline, blocks: Int, bottleneck: Bottleneck) -> Bool {
     }
   } by {
     excess_is_lost(bottleneck, timeline, other, capacities)
+
+    // The bottleneck may end before the timeline does, and what's lost by then stays lost.
     loss_only_grows(timeline, other, bottleneck.marked.size, timeline.periods.size)
   }
 

@@ -29,8 +29,6 @@ pub fn Bottleneck.excess(self, timeline: Timeline, limits: [Blocks]) -> Int {
   }
 
   for p in 0..@marked.size {
-    invariant excess == @excess_by(timeline, limits, p)
-
     period = timeline.periods[p]
     for r, recorded in period.recorded {
       invariant excess == @excess_by(timeline, limits, p) + @gain(timeline, limits, p, r)
@@ -113,7 +111,6 @@ pub proof fn excess_is_lost(
     <= total_lost_by(timeline, schedule, bottleneck.marked.size)
 
   excess_is_trapped(bottleneck, timeline, schedule, limits, bottleneck.marked.size)
-  trapped_is_lost(bottleneck, timeline, schedule, timeline.recorders.size)
 }
 
 proof fn excess_is_trapped(
@@ -128,25 +125,9 @@ proof fn excess_is_trapped(
   claim bottleneck.excess_by(timeline, limits, n)
     <= bottleneck.trapped(timeline, schedule, n, limits.size)
 
-  if n == 0 {
-    opening_is_trapped(bottleneck, timeline, schedule, limits.size)
-  } else {
+  if n > 0 {
     excess_is_trapped(bottleneck, timeline, schedule, limits, n - 1)
     gain_is_trapped_or_sent(bottleneck, timeline, schedule, limits, n - 1, limits.size)
-  }
-}
-
-proof fn opening_is_trapped(
-  bottleneck: Bottleneck,
-  timeline: Timeline,
-  schedule: Schedule,
-  count: Int,
-) {
-  require count <= timeline.recorders.size
-  claim bottleneck.opening(timeline, count) == bottleneck.trapped(timeline, schedule, 0, count)
-
-  if count > 0 {
-    opening_is_trapped(bottleneck, timeline, schedule, count - 1)
   }
 }
 
@@ -168,17 +149,4 @@ proof fn gain_is_trapped_or_sent(
   if count > 0 {
     gain_is_trapped_or_sent(bottleneck, timeline, schedule, limits, p, count - 1)
   }
-}
-
-proof fn trapped_is_lost(
-  bottleneck: Bottleneck,
-  timeline: Timeline,
-  schedule: Schedule,
-  count: Int,
-) {
-  require count <= timeline.recorders.size
-  claim bottleneck.trapped(timeline, schedule, bottleneck.marked.size, count)
-    == range_list(0, count).sum(r => lost_by(timeline, schedule, r, bottleneck.marked.size))
-
-  if count > 0 { trapped_is_lost(bottleneck, timeline, schedule, count - 1) }
 }

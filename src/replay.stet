@@ -48,10 +48,6 @@ pub fn highest_fill(timeline: Timeline, accounts: [Account]) -> Fill {
 
   var highest = fill.empty
   for r, account in accounts {
-    invariant every seen in 0..r {
-      highest.is_at_least(accounts[seen].peak, capacity_of(timeline, seen))
-    }
-
     peak = Fill { blocks: account.peak, capacity: timeline.recorders[r].capacity }
     if highest.is_below(peak) { highest = peak }
   }

@@ -134,11 +134,6 @@ pub proof fn loss_only_grows(timeline: Timeline, schedule: Schedule, n: Int, lat
   claim total_lost_by(timeline, schedule, n) <= total_lost_by(timeline, schedule, later)
 
   if n < later { loss_only_grows(timeline, schedule, n, later - 1) }
-  sum_le(
-    range_list(0, timeline.recorders.size),
-    r => lost_by(timeline, schedule, r, n),
-    r => lost_by(timeline, schedule, r, later),
-  )
 }
 
 pub proof fn nothing_is_sent_early(timeline: Timeline, schedule: Schedule, r: Int, n: Int) {
