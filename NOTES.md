@@ -5,6 +5,7 @@
 - **Is "fullest" in blocks, or a share of capacity?** It's a share of capacity, both in the old rule and in the highest fill level, since that says how near a recorder is to losing data.
 - **Can a block be sent in the period in which it's recorded?** Yes. Rates are steady within a period, and each recorder's transmission is taken to be spread evenly over it, so levels are judged at the ends of periods. A probe that can't play a recorder back while it records would need another rule.
 - **Is there still a plan when loss can't be avoided?** The spec says amounts "or" the period, but it also compares the two plans' losses. So the command names the period, and prints the plan that loses least too.
+- **Can one block's transmission straddle two periods?** No. A period carries only the whole blocks that fit in its own seconds, so that earlier link time is never spent on a block that wasn't recorded yet. That wastes less than a block a period, and "unavoidable" is judged on those terms. It matters if observations cut a slow window into periods of about a block each.
 
 ## Rules that must always hold
 1. Every block produced is counted exactly once, as sent, stored or lost.
@@ -16,7 +17,6 @@
 
 ## Other rules
 - An observation's last block is padded, and counts as a whole one. A block belongs to the period in which its last bit is recorded.
-- A period carries only the whole blocks that fit in its own seconds. What's left, which is less than a block, isn't carried over.
 - A full recorder loses the blocks that arrive, and keeps those that it has.
 - The old rule chooses again for every block. It counts what the current period records, and a tie goes to the recorder that's listed first.
 - Observations and windows can be listed in any order. Observations that overlap add up, even on one recorder. Windows may touch, but a plan in which they overlap is refused.
