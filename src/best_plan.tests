@@ -25,17 +25,23 @@ test "the planner's evidence is accepted for small numbers" (sample: Sample) {
   expect verify(sample.timeline(), propose(sample.timeline())) is not none
 }
 
-// Forty of these periods stay within the limit on a plan's blocks.
+// Forty periods of three recorders, at this much each, stay within the limit on a plan's blocks.
+// With more or fewer recorders, the amounts are scaled to the same total.
 type Large = Int where 0 <= it <= max_blocks / 120
-type LargePeriods = List<(Large, [Large; 3])> where it.size <= 40
+type LargePeriods = List<(Large, [Large; 16])> where it.size <= 40
+type LargeWidth = Int where 1 <= it <= 16
 
 test "the planner's evidence is accepted for large numbers" (
-  capacities: [Capacity; 3],
+  width: LargeWidth,
+  capacities: [Capacity; 16],
   periods: LargePeriods,
 ) {
   var rows = List<(Blocks, List<Blocks>)>()
-  for (downlink, [a, b, c]) in periods { rows.push((downlink * 3, [a, b, c])) }
-  timeline = timeline_of(capacities, rows)
+  for (downlink, recorded) in periods {
+    rows.push((downlink * 3, recorded[..width].map(blocks => Blocks(blocks * 3 / width))))
+  }
+
+  timeline = timeline_of(capacities[..width], rows)
   expect verify(timeline, propose(timeline)) is not none
 }
 

@@ -8,11 +8,12 @@ pub data Best {
   first_loss: Int?,  // The first period that no schedule gets through without loss.
 }
 
-pub type ShortSample = Sample where it.periods.size <= 6
+pub type ShortSample = Sample where it.width <= 4 and it.periods.size <= 6
 
 pub fn best_possible(sample: ShortSample) -> Best {
-  capacities = sample.recorders.map(recorder => recorder.stored + recorder.free)
-  start = sample.recorders.map(recorder => Int(recorder.stored))
+  recorders = sample.recorders[..sample.width]
+  capacities = recorders.map(recorder => recorder.stored + recorder.free)
+  start = recorders.map(recorder => Int(recorder.stored))
 
   // For each set of levels that can be reached, the least loss, and then the lowest peak, so far.
   var reached = Map<List<Int>, (Int, F64)>(), first_loss: Int? = none
@@ -20,9 +21,9 @@ pub fn best_possible(sample: ShortSample) -> Best {
   for p, period in sample.periods {
     var next = Map<List<Int>, (Int, F64)>()
     for levels, (lost, peak) in reached {
-      backlog = List.filled_by(3, r => levels[r] + period.recorded[r])
+      backlog = List.filled_by(sample.width, r => levels[r] + period.recorded[r])
       for left in ways_to_send(backlog, period.downlink else 0) {
-        kept = List.filled_by(3, r => min(left[r], capacities[r]))
+        kept = List.filled_by(sample.width, r => min(left[r], capacities[r]))
         score = (lost + left.sum() - kept.sum(), max(peak, fullest(kept, capacities)))
         if next.get(kept) is some(known) and known <= score { continue }
         next[kept] = score
@@ -39,13 +40,12 @@ pub fn best_possible(sample: ShortSample) -> Best {
 }
 
 // What may be left of the backlog after one period.
-fn ways_to_send(backlog: [Int], downlink: Int) -> List<[Int; 3]> {
-  var ways = List<[Int; 3]>()
-  for a in 0..=min(backlog[0], downlink) {
-    for b in 0..=min(backlog[1], downlink - a) {
-      for c in 0..=min(backlog[2], downlink - a - b) {
-        ways.push([backlog[0] - a, backlog[1] - b, backlog[2] - c])
-      }
+fn ways_to_send(backlog: [Int], downlink: Int) -> List<List<Int>> {
+  last = backlog.last() else return [[]]
+  var ways = List<List<Int>>()
+  for sent in 0..=min(last, downlink) {
+    for others in ways_to_send(backlog[..backlog.size - 1], downlink - sent) {
+      ways.push(others + [last - sent])
     }
   }
 

@@ -114,19 +114,20 @@ test "a tie goes to the first recorder, at any size" {
 test "the old rule matches a choice for each single block" (sample: Sample) {
   timeline = sample.timeline()
   recorders = timeline.recorders
+  positions = List.filled_by(recorders.size, r => r)
   var levels: List<Int> = recorders.map(recorder => Int(recorder.stored))
   var expected = List<List<Blocks>>()
   for period in timeline.periods {
-    var sent: List<Blocks> = [0, 0, 0]
-    for r in 0..3 { levels[r] += period.recorded[r] }
+    var sent = List.filled(recorders.size, Blocks(0))
+    for r in positions { levels[r] += period.recorded[r] }
     for _ in 0..period.downlink {
-      fullest = [0, 1, 2].sorted_by(r => -F64(levels[r]) / F64(recorders[r].capacity))[0]
-      if levels[fullest] == 0 { break }
+      if levels.sum() == 0 { break }
+      fullest = positions.sorted_by(r => -F64(levels[r]) / F64(recorders[r].capacity))[0]
       levels[fullest] -= 1
       sent[fullest] += 1
     }
 
-    for r in 0..3 { levels[r] = min(levels[r], recorders[r].capacity) }
+    for r in positions { levels[r] = min(levels[r], recorders[r].capacity) }
     expected.push(sent)
   }
 

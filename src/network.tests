@@ -1,5 +1,5 @@
 import ./replay { replay, total_lost }
-import ./samples { Sample, Several, timeline_of }
+import ./samples { Sample, Several, most_recorders, timeline_of }
 
 test "an early window goes to the recorder that will need the room" {
   routing = route(timeline_of([4, 4], [(3, [4, 3]), (0, [0, 4])]), [4, 4])
@@ -13,13 +13,12 @@ test "a later window can't help with an earlier overflow" {
 
 test "the bottleneck explains every stranded block" (
   sample: Sample,
-  a: Several,
-  b: Several,
-  c: Several,
+  drawn_limits: [Several; most_recorders],
 ) {
   timeline = sample.timeline()
-  routing = route(timeline, [a, b, c])
-  expect routing.bottleneck.excess(timeline, [a, b, c]) == routing.stranded
+  limits = drawn_limits[..sample.width].map(limit => Blocks(limit))
+  routing = route(timeline, limits)
+  expect routing.bottleneck.excess(timeline, limits) == routing.stranded
 }
 
 test "at full capacity, the stranded blocks are the ones that a replay loses" (sample: Sample) {

@@ -28,5 +28,5 @@ test "a schedule has to cover every period and recorder" {
 
 test "the old plan can always be carried out" (sample: Sample) {
   timeline = sample.timeline()
-  expect replay(timeline, Legacy.fullest_first(timeline)).size == 3
+  expect replay(timeline, Legacy.fullest_first(timeline)).size == sample.width
 }

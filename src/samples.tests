@@ -18,20 +18,34 @@ pub fn timeline_of(capacities: [Capacity], rows: [(Blocks, List<Blocks>)]) -> Ti
 pub type Few = Int where 0 <= it <= 3
 pub type Several = Int where 0 <= it <= 9
 
-// A timeline to generate. Its numbers are small, so that ties and overflows are common.
-pub data Sample { recorders: [SampleRecorder; 3], periods: List<SamplePeriod> }
+pub const most_recorders = 7
+
+pub type RecorderCount = Int where 0 <= it <= most_recorders
+
+// A timeline to generate. Its numbers are small, so that ties and overflows are common. It uses
+// the first `width` recorders.
+pub data Sample {
+  width: RecorderCount,
+  recorders: [SampleRecorder; most_recorders],
+  periods: List<SamplePeriod>,
+}
+
 pub data SampleRecorder { stored: Few, free: Several } where stored + free > 0
-pub data SamplePeriod { downlink: Several?, recorded: [Few; 3] }  // A gap has no downlink.
+
+// A gap has no downlink.
+pub data SamplePeriod { downlink: Several?, recorded: [Few; most_recorders] }
 
 pub fn Sample.timeline(self) -> Timeline {
-  recorders = List.filled_by(3, r => {
+  recorders = List.filled_by(@width, r => {
     SampleRecorder { stored, free } = @recorders[r]
     Recorder { name: "r{r}", capacity: stored + free, stored }
   })
 
-  periods = List.filled_by(@periods.size, p => {
-    SamplePeriod { downlink, recorded: [a, b, c] } = @periods[p]
-    Period { start: u32(p), end: u32(p + 1), downlink: downlink else 0, recorded: [a, b, c] }
+  periods = List.filled_by(@periods.size, p => Period {
+    start: u32(p),
+    end: u32(p + 1),
+    downlink: @periods[p].downlink else 0,
+    recorded: @periods[p].recorded[..@width].map(blocks => Blocks(blocks)),
   })
 
   Timeline { recorders, periods }
