@@ -46,6 +46,11 @@ pub fn replay(timeline: Timeline, schedule: Schedule) -> List<Account> {
 pub fn highest_fill(timeline: Timeline, accounts: [Account]) -> Fill {
   claim every r, account in accounts { result.is_at_least(account.peak, capacity_of(timeline, r)) }
 
+  // It's no higher than that, since it's one recorder's own peak.
+  claim result.blocks == 0 or any r, account in accounts {
+    result.blocks == account.peak and result.capacity == capacity_of(timeline, r)
+  }
+
   var highest = fill.empty
   for r, account in accounts {
     peak = Fill { blocks: account.peak, capacity: timeline.recorders[r].capacity }

@@ -26,6 +26,12 @@ test "a schedule has to cover every period and recorder" {
   expect replay(two_periods(), Schedule { sent: [[0, 0], [0]] }) fails :wrong_shape
 }
 
+test "the highest fill is the largest share of a capacity, and not the most blocks" {
+  timeline = timeline_of([100, 10, 8], [(0, [50, 6, 1]), (6, [0, 0, 0])])
+  accounts = replay(timeline, Schedule { sent: [[0, 0, 0], [0, 6, 0]] })
+  expect highest_fill(timeline, accounts) == Fill { blocks: 6, capacity: 10 }
+}
+
 test "the old plan can always be carried out" (sample: Sample) {
   timeline = sample.timeline()
   expect replay(timeline, Legacy.fullest_first(timeline)).size == sample.width

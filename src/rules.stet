@@ -60,6 +60,9 @@ pub spec fn total_lost_by(timeline: Timeline, schedule: Schedule, n: Int) -> Int
 
 pub spec fn peak_by(timeline: Timeline, schedule: Schedule, r: Int, n: Int) -> Int {
   claim every earlier in 0..=n { stored_after(timeline, schedule, r, earlier) <= result }
+  claim if n >= 0 {
+    any earlier in 0..=n { stored_after(timeline, schedule, r, earlier) == result }
+  }
 
   if n <= 0 { return stored_at_start(timeline, r) }
   max(peak_by(timeline, schedule, r, n - 1), stored_after(timeline, schedule, r, n))
