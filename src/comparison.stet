@@ -1,14 +1,25 @@
 // Makes both plans from the same volumes, and replays them.
 import ./best_plan { BestPlan, is_best }
 import ./legacy { Legacy }
+import ./old_plan { follows_old_rule, is_fullest_first }
 import ./planner
-import ./replay { Account, replay }
+import ./replay { Account, are_accounts_of, replay }
+import ./rules { is_possible }
 import ./timeline { Timeline }
 
 pub data Comparison { old_accounts: List<Account>, new_plan: BestPlan }
 
 pub fn compare(timeline: Timeline) -> Comparison {
   claim is_best(result.new_plan, timeline)
+
+  // The old accounts are those of the C module's schedule for these volumes, which is fullest
+  // first.
+  claim any Legacy.fullest_first(volumes) returned schedule {
+    volumes == timeline
+      and is_possible(timeline, schedule)
+      and is_fullest_first(timeline, schedule)
+      and are_accounts_of(result.old_accounts, timeline, schedule)
+  }
 
   // The new plan never loses more blocks than the old one, whatever the C module returns.
   claim result.new_plan.accounts.sum(account => account.lost)
@@ -18,6 +29,8 @@ pub fn compare(timeline: Timeline) -> Comparison {
   old_accounts = replay(timeline, old_schedule) catch _ {
     panic("the old plan can't be carried out")
   }
+
+  if not follows_old_rule(timeline, old_schedule) { panic("the old plan isn't fullest first") }
 
   new_plan = best_plan.verify(timeline, planner.propose(timeline))
     else panic("the new plan failed its check")
