@@ -1,17 +1,8 @@
 // Reads an observation plan from JSON, and has the C module turn it into volumes.
-import json { Json }
-import ./legacy { BlockBits, Legacy, Observation, Span }
-import ./timeline { Recorder, Timeline, max_blocks }
-
-data PlanFile is Json {
-  block_bits: BlockBits,
-  recorders: List<Recorder>,
-  observations: List<NamedObservation>,
-  windows: List<Span>,
-}
-
-data NamedObservation is Json { recorder: Text, start: u32, end: u32, rate: u32 }
-  where start < end, "end must be after start"
+import json
+import ./legacy { Legacy, Observation, Span }
+import ./plan { Plan }
+import ./timeline { Timeline, max_blocks }
 
 pub type Mistake =
   | repeated_recorder(Text)
@@ -31,7 +22,7 @@ pub Mistake is Shown {
 }
 
 pub fn parse(source: [u8]) -> Timeline {
-  plan = json.decode_strict<PlanFile>(source)
+  plan = json.decode_strict<Plan>(source)
   observations = resolve_names(plan)
   check_apart(plan.windows)
   periods = Legacy.volumes(plan.block_bits, plan.recorders, observations, plan.windows) catch _ {
@@ -41,7 +32,7 @@ pub fn parse(source: [u8]) -> Timeline {
   Timeline { recorders: plan.recorders, periods }
 }
 
-fn resolve_names(plan: PlanFile) -> List<Observation> {
+fn resolve_names(plan: Plan) -> List<Observation> {
   var positions = Map<Text, Size>()
   for r, recorder in plan.recorders {
     if positions.has(recorder.name) { fail Mistake.repeated_recorder(recorder.name) }

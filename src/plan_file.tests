@@ -1,4 +1,7 @@
-import ./timeline { Period }
+import ./legacy { BlockBits }
+import ./plan { NamedObservation }
+import ./sample_plans { SamplePlan, plain_periods, to_json }
+import ./timeline { Period, Recorder }
 
 const example = """
   \{
@@ -45,4 +48,39 @@ test "numbers out of range and unknown fields are refused" {
   )
 
   expect parse_with(before, after) fails json.Error { .. }
+}
+
+fn expect_plain_reading(plan: Plan) {
+  source = to_json(plan)
+  if plain_periods(plan) is some(periods) {
+    expect parse(source) == Timeline { recorders: plan.recorders, periods }
+  } else {
+    expect parse(source) fails Mistake.too_many_blocks
+  }
+}
+
+test "a written plan's volumes match a plain reading of it" (sample: SamplePlan) {
+  expect_plain_reading(sample.plan())
+}
+
+type FewSpans = List<Span> where it.size <= 4
+
+test "any 32-bit numbers are counted exactly, or refused for a true reason" (
+  block_bits: BlockBits,
+  recordings: FewSpans,
+  windows: FewSpans,
+) {
+  recorders = List.filled_by(3, r => Recorder { name: "r{r}", capacity: max_blocks })
+  observations = List.filled_by(recordings.size, at => {
+    Span { start, end, rate } = recordings[at]
+    NamedObservation { recorder: "r{at % 3}", start, end, rate }
+  })
+
+  plan = Plan { block_bits, recorders, observations, windows }
+  has_overlap = any at, a in windows { windows[..at].any(b => a.start < b.end and b.start < a.end) }
+  if has_overlap {
+    expect parse(to_json(plan)) fails Mistake.windows_overlap(_)
+  } else {
+    expect_plain_reading(plan)
+  }
 }

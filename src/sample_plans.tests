@@ -1,0 +1,160 @@
+// Observation plans for the other tests, and a plain reading of them that shares no code with the
+// program.
+import ./legacy { Span }
+import ./plan { NamedObservation, Plan }
+import ./samples { RecorderCount, SampleRecorder, most_recorders }
+import ./timeline { Blocks, Period, Recorder, max_blocks }
+
+// What a drawn number is multiplied by. The larger ones are primes, so that blocks straddle
+// periods. At the largest, times and rates come close to 32 bits, and their products to 64.
+pub table Scale | seconds: u32 | rate: u32   | block_bits: u32 | blocks: Int {
+  tiny          | 1            | 1           | 1               | 3
+  usual         | 601          | 1009        | 2003            | 907
+  huge          | 13_000_027   | 350_000_041 | 357_000_011     | 40_000_003
+}
+
+pub type Units = u32 where it <= 12
+pub type BlockUnits = u32 where 1 <= it <= 12
+pub data SampleSpan { wait: Units, extra_length: Units, rate: Units }
+
+// A valid plan to generate, though at the largest scale it may have too many blocks.
+pub data SamplePlan {
+  scale: Scale,
+  block_units: BlockUnits,
+  width: RecorderCount,
+  recorders: [SampleRecorder; most_recorders],
+  observations: List<SampleObservation>,
+  windows: SampleWindows,
+}
+
+// It starts after `2 * lead + span.wait`, so that it can meet any of the first few windows.
+pub data SampleObservation { recorder: u8, lead: Units, span: SampleSpan }
+
+// Each waits for the one before it. They're listed in the order of their ranks.
+pub type SampleWindows = List<SampleWindow> where it.size <= 12
+pub data SampleWindow { rank: u8, span: SampleSpan }
+
+// These aren't in alphabetical order, and some begin or are spelled like others.
+const names: List<Text> = ["radar", "camera", "cam", "Radar", "mag", "ir", "dust"]
+
+pub fn SamplePlan.plan(self) -> Plan {
+  recorders = List.filled_by(@width, r => {
+    SampleRecorder { stored, free } = @recorders[r]
+    blocks = @scale.blocks
+    Recorder { name: names[r], capacity: (stored + free) * blocks, stored: stored * blocks }
+  })
+
+  var observations = List<NamedObservation>()
+  for drawn in @observations {
+    if @width == 0 { break }
+    Span { start, end, rate } = @span_after(2 * drawn.lead * @scale.seconds, drawn.span)
+    observations.push(NamedObservation {
+      recorder: names[drawn.recorder % @width],
+      start,
+      end,
+      rate,
+    })
+  }
+
+  var ranked = List<(u8, Span)>()
+  for drawn in @windows {
+    ranked.push((drawn.rank, @span_after(ranked.last()?.1.end else 0, drawn.span)))
+  }
+
+  windows = ranked.sorted_by(((rank, _)) => rank).map(((_, window)) => window)
+  Plan { block_bits: @block_units * @scale.block_bits, recorders, observations, windows }
+}
+
+fn SamplePlan.span_after(self, time: u32, span: SampleSpan) -> Span {
+  start = time + span.wait * @scale.seconds
+  Span {
+    start,
+    end: start + (span.extra_length + 1) * @scale.seconds,
+    rate: span.rate * @scale.rate,
+  }
+}
+
+// Writes the plan as README.md describes it.
+pub fn to_json(plan: Plan) -> Text {
+  recorders = plan.recorders.map(recorder => {
+    stored = if recorder.stored == 0 { "" } else { ", \"stored\": {recorder.stored}" }
+    "\{\"name\": \"{recorder.name}\", \"capacity\": {recorder.capacity}{stored}}"
+  })
+
+  observations = plan.observations.map(observation => {
+    NamedObservation { recorder, start, end, rate } = observation
+    "\{\"recorder\": \"{recorder}\", \"start\": {start}, \"end\": {end}, \"rate\": {rate}}"
+  })
+
+  windows = plan.windows.map(window => {
+    "\{\"rate\": {window.rate}, \"end\": {window.end}, \"start\": {window.start}}"
+  })
+
+  """
+    \{
+      "windows": [{windows.join(", ")}],
+      "observations": [{observations.join(", ")}],
+      "recorders": [{recorders.join(", ")}],
+      "block_bits": {plan.block_bits}
+    }
+    """
+}
+
+// The times at which something starts or ends, in order.
+pub fn cuts(plan: Plan) -> List<u32> {
+  var times = List<u32>()
+  for window in plan.windows { times.extend([window.start, window.end]) }
+  for observation in plan.observations { times.extend([observation.start, observation.end]) }
+  times.sort()
+  times.dedup()
+  times
+}
+
+// The blocks that recorder r's observations have finished by this time.
+pub fn blocks_recorded(plan: Plan, r: Size, time: u32) -> i128 {
+  var blocks: i128 = 0
+  for observation in plan.observations {
+    if observation.recorder != plan.recorders[r].name or time <= observation.start { continue }
+    bits = i128(min(time, observation.end) - observation.start) * observation.rate
+    blocks += bits / plan.block_bits
+    if time >= observation.end and bits % plan.block_bits > 0 { blocks += 1 }
+  }
+
+  blocks
+}
+
+// The whole blocks that the windows can carry between two times.
+pub fn blocks_carried(plan: Plan, from: u32, to: u32) -> i128 {
+  var bits: i128 = 0
+  for window in plan.windows {
+    seconds = i128(min(to, window.end)) - max(from, window.start)
+    if seconds > 0 { bits += seconds * window.rate }
+  }
+
+  bits / plan.block_bits
+}
+
+// Returns none if the plan has too many blocks.
+pub fn plain_periods(plan: Plan) -> List<Period>? {
+  var total: i128 = 0
+  for r, recorder in plan.recorders {
+    total += recorder.stored + blocks_recorded(plan, r, max_blocks)
+  }
+
+  if total > max_blocks { return none }
+
+  times = cuts(plan)
+  var periods = List<Period>()
+  for at in 1..times.size {
+    (start, end) = (times[at - 1], times[at])
+    downlink = blocks_carried(plan, start, end)
+    if downlink > max_blocks { return none }
+    recorded = List.filled_by(plan.recorders.size, r => {
+      Blocks(blocks_recorded(plan, r, end) - blocks_recorded(plan, r, start))
+    })
+
+    periods.push(Period { start, end, downlink: Blocks(downlink), recorded })
+  }
+
+  periods
+}
