@@ -1,7 +1,7 @@
 // The observation plan as it was written.
 import json { Json }
 import ./legacy { BlockBits, Span }
-import ./timeline { Recorder }
+import ./timeline { Period, Recorder, Timeline }
 
 pub data Plan is Json {
   block_bits: BlockBits,
@@ -12,3 +12,64 @@ pub data Plan is Json {
 
 pub data NamedObservation is Json { recorder: Text, start: u32, end: u32, rate: u32 }
   where start < end, "end must be after start"
+
+// The rest of this file says what the plan's volumes are, in the terms that the claims use. None of
+// it is run.
+
+pub spec fn are_volumes_of(timeline: Timeline, plan: Plan) -> Bool {
+  timeline.recorders == plan.recorders
+    and are_cuts_of(timeline.periods, plan)
+    and are_downlinks_of(timeline.periods, plan)
+}
+
+// Whether the periods follow one another, and are cut just where something starts or ends.
+pub spec fn are_cuts_of(periods: [Period], plan: Plan) -> Bool {
+  are_consecutive(periods)
+    and every time: u32 { is_cut_at(periods, time) == starts_or_ends_at(plan, time) }
+}
+
+pub spec fn are_consecutive(periods: [Period]) -> Bool {
+  every p, period in periods {
+    period.start < period.end and (p == 0 or periods[p - 1].end == period.start)
+  }
+}
+
+pub spec fn is_cut_at(periods: [Period], time: Int) -> Bool {
+  any period in periods { period.start == time or period.end == time }
+}
+
+pub spec fn starts_or_ends_at(plan: Plan, time: Int) -> Bool {
+  (any window in plan.windows { window.start == time or window.end == time })
+    or any observation in plan.observations { observation.start == time or observation.end == time }
+}
+
+pub spec fn overlaps(period: Period, start: Int, end: Int) -> Bool {
+  start < period.end and period.start < end
+}
+
+// Whether each period of a window carries the whole blocks that fit in its own seconds, and the
+// other periods carry none.
+pub spec fn are_downlinks_of(periods: [Period], plan: Plan) -> Bool {
+  (every window in plan.windows { has_downlink_of(periods, window, plan.block_bits) })
+    and every period in periods {
+      period.downlink == 0
+        or any window in plan.windows { overlaps(period, window.start, window.end) }
+    }
+}
+
+pub spec fn has_downlink_of(periods: [Period], window: Span, block_bits: BlockBits) -> Bool {
+  every period in periods {
+    if overlaps(period, window.start, window.end) {
+      period.downlink == (period.end - period.start) * window.rate / block_bits
+    }
+  }
+}
+
+pub proof fn periods_are_in_order(periods: [Period]) {
+  require are_consecutive(periods)
+  claim every p in 0..periods.size {
+    every later in p + 1..periods.size { periods[p].end <= periods[later].start }
+  }
+
+  if periods.size > 0 { periods_are_in_order(periods[..periods.size - 1]) }
+}

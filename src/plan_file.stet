@@ -1,8 +1,9 @@
 // Reads an observation plan from JSON, and has the C module turn it into volumes.
 import json
 import ./legacy { Legacy, Observation, Span }
-import ./plan { Plan }
+import ./plan { Plan, are_volumes_of }
 import ./timeline { Timeline, max_blocks }
+import ./volumes
 
 pub type Mistake =
   | repeated_recorder(Text)
@@ -22,6 +23,12 @@ pub Mistake is Shown {
 }
 
 pub fn parse(source: [u8]) -> Timeline {
+  claim if succeeds {
+    any json.decode_strict<Plan>(text) returned plan {
+      text == source and are_volumes_of(result, plan)
+    }
+  }
+
   plan = json.decode_strict<Plan>(source)
   observations = resolve_names(plan)
   check_apart(plan.windows)
@@ -29,7 +36,9 @@ pub fn parse(source: [u8]) -> Timeline {
     fail Mistake.too_many_blocks
   }
 
-  Timeline { recorders: plan.recorders, periods }
+  timeline = Timeline { recorders: plan.recorders, periods }
+  if not volumes.match_plan(timeline, plan) { panic("the volumes don't match the plan") }
+  timeline
 }
 
 fn resolve_names(plan: Plan) -> List<Observation> {
