@@ -1,6 +1,7 @@
 // The observation plan as it was written.
 import json { Json }
 import ./legacy { BlockBits, Span }
+import ./rules { recorded_in }
 import ./timeline { Period, Recorder, Timeline }
 
 pub data Plan is Json {
@@ -20,6 +21,7 @@ pub spec fn are_volumes_of(timeline: Timeline, plan: Plan) -> Bool {
   timeline.recorders == plan.recorders
     and are_cuts_of(timeline.periods, plan)
     and are_downlinks_of(timeline.periods, plan)
+    and every r in 0..plan.recorders.size { are_recordings_of(timeline, plan, r) }
 }
 
 // Whether the periods follow one another, and are cut just where something starts or ends.
@@ -63,6 +65,46 @@ pub spec fn has_downlink_of(periods: [Period], window: Span, block_bits: BlockBi
       period.downlink == (period.end - period.start) * window.rate / block_bits
     }
   }
+}
+
+// Whether each of recorder r's blocks is in the period in which its last bit is recorded.
+pub spec fn are_recordings_of(timeline: Timeline, plan: Plan, r: Int) -> Bool {
+  every p, period in timeline.periods {
+    recorded_in(timeline, r, p)
+      == recorded_by(plan, r, period.end) - recorded_by(plan, r, period.start)
+  }
+}
+
+// The blocks that recorder r's observations have finished by this time.
+pub spec fn recorded_by(plan: Plan, r: Int, time: Int) -> Int {
+  plan.observations.sum(observation => finished_for(plan, observation, r, time))
+}
+
+pub spec fn finished_for(plan: Plan, observation: NamedObservation, r: Int, time: Int) -> Int {
+  if is_for(plan, observation, r) { finished_by(observation, plan.block_bits, time) } else { 0 }
+}
+
+// The blocks that one observation has finished by this time. When it ends, its last one is padded.
+pub spec fn finished_by(observation: NamedObservation, block_bits: BlockBits, time: Int) -> Int {
+  NamedObservation { start, end, rate, .. } = observation
+  if time <= start { return 0 }
+  if time < end { return (time - start) * rate / block_bits }
+  bits = (end - start) * rate
+  bits / block_bits + if bits % block_bits == 0 { 0 } else { 1 }
+}
+
+spec fn is_for(plan: Plan, observation: NamedObservation, r: Int) -> Bool {
+  plan.recorders.get(r) is some(recorder) and recorder.name == observation.recorder
+}
+
+// Whether each observation names just one recorder, so that none is left out or counted twice.
+pub spec fn has_clear_names(plan: Plan) -> Bool {
+  (every r, recorder in plan.recorders {
+    every earlier in 0..r { plan.recorders[earlier].name != recorder.name }
+  })
+    and every observation in plan.observations {
+      any recorder in plan.recorders { recorder.name == observation.recorder }
+    }
 }
 
 pub proof fn periods_are_in_order(periods: [Period]) {

@@ -1,7 +1,7 @@
 // Reads an observation plan from JSON, and has the C module turn it into volumes.
 import json
 import ./legacy { Legacy, Observation, Span }
-import ./plan { Plan, are_volumes_of }
+import ./plan { Plan, are_volumes_of, has_clear_names }
 import ./timeline { Timeline, max_blocks }
 import ./volumes
 
@@ -25,7 +25,7 @@ pub Mistake is Shown {
 pub fn parse(source: [u8]) -> Timeline {
   claim if succeeds {
     any json.decode_strict<Plan>(text) returned plan {
-      text == source and are_volumes_of(result, plan)
+      text == source and has_clear_names(plan) and are_volumes_of(result, plan)
     }
   }
 
@@ -42,8 +42,14 @@ pub fn parse(source: [u8]) -> Timeline {
 }
 
 fn resolve_names(plan: Plan) -> List<Observation> {
+  claim succeeds == has_clear_names(plan)
+
   var positions = Map<Text, Size>()
   for r, recorder in plan.recorders {
+    invariant every name: Text {
+      positions.has(name) == any earlier in 0..r { plan.recorders[earlier].name == name }
+    }
+
     if positions.has(recorder.name) { fail Mistake.repeated_recorder(recorder.name) }
     positions[recorder.name] = r
   }

@@ -1,8 +1,10 @@
 // Checks the C module's volumes against the plan as it was written, so that nothing else has to
 // trust the C code, or what's passed to it.
+import ./legacy { BlockBits }
 import ./plan {
-  Plan, are_consecutive, are_cuts_of, are_downlinks_of, are_volumes_of, has_downlink_of, is_cut_at,
-  overlaps, periods_are_in_order, starts_or_ends_at,
+  NamedObservation, Plan, are_recordings_of, finished_by, finished_for, are_consecutive,
+  are_cuts_of, are_downlinks_of, are_volumes_of, has_downlink_of, is_cut_at, overlaps,
+  periods_are_in_order, starts_or_ends_at,
 }
 import ./timeline { Period, Timeline }
 
@@ -12,6 +14,7 @@ pub fn match_plan(timeline: Timeline, plan: Plan) -> Bool {
   timeline.recorders == plan.recorders
     and cuts_match(timeline.periods, plan)
     and downlinks_match(timeline.periods, plan)
+    and every r in 0..plan.recorders.size { recordings_match(timeline, plan, r) }
 }
 
 fn cuts_match(periods: [Period], plan: Plan) -> Bool {
@@ -75,6 +78,60 @@ fn downlinks_match(periods: [Period], plan: Plan) -> Bool {
   }
 
   every p, period in periods { period.downlink == 0 or in_contact[p] }
+}
+
+fn recordings_match(timeline: Timeline, plan: Plan, r: Size) -> Bool {
+  proved require are_consecutive(timeline.periods), timeline.recorders == plan.recorders
+  proved require r < plan.recorders.size
+  claim result == are_recordings_of(timeline, plan, r)
+
+  periods = timeline.periods
+  var expected = List.filled(periods.size, i128(0))
+  for at, observation in plan.observations {
+    invariant expected.size == periods.size
+    invariant every p, period in periods {
+      expected[p]
+        == plan.observations[..at].sum(done => finished_for(plan, done, r, period.end))
+          - plan.observations[..at].sum(done => finished_for(plan, done, r, period.start))
+    }
+
+    if observation.recorder == plan.recorders[r].name {
+      add_blocks(edit expected, periods, observation, plan.block_bits)
+    }
+  }
+
+  every p, period in periods { period.recorded[r] == expected[p] }
+}
+
+// Adds the blocks that the observation finishes in each period to that period's total.
+fn add_blocks(
+  edit totals: List<i128>,
+  periods: [Period],
+  observation: NamedObservation,
+  block_bits: BlockBits,
+) {
+  proved require are_consecutive(periods), totals.size == periods.size
+  claim totals.size == periods.size
+  claim every p, period in periods {
+    totals[p]
+      == (old totals)[p]
+        + finished_by(observation, block_bits, period.end)
+        - finished_by(observation, block_bits, period.start)
+  }
+
+  (from, to) = periods_during(periods, observation.start, observation.end)
+  for p in from..to {
+    totals[p] += count_finished(observation, block_bits, periods[p].end)
+      - count_finished(observation, block_bits, periods[p].start)
+  }
+}
+
+fn count_finished(observation: NamedObservation, block_bits: BlockBits, time: u32) -> i128 {
+  claim result == finished_by(observation, block_bits, time)
+
+  seconds = time.clamp(observation.start, observation.end) - observation.start
+  padding = if time >= observation.end { block_bits - 1 } else { 0 }
+  (u64(seconds) * observation.rate + padding) / block_bits
 }
 
 // The range of the periods that overlap this stretch of time.

@@ -35,6 +35,14 @@ test "a period that's missing, merged, split or out of order is refused" {
   expect not accepts([(10, 20, 7, [0, 6]), (5, 10, 0, [0, 2]), (20, 31, 8, [0, 0])])
 }
 
+test "a block that's early, late, missing, extra or another recorder's is refused" {
+  expect not accepts([(5, 10, 0, [0, 3]), (10, 20, 7, [0, 5]), (20, 31, 8, [0, 0])])
+  expect not accepts([(5, 10, 0, [0, 2]), (10, 20, 7, [0, 5]), (20, 31, 8, [0, 1])])
+  expect not accepts([(5, 10, 0, [0, 2]), (10, 20, 7, [0, 5]), (20, 31, 8, [0, 0])])
+  expect not accepts([(5, 10, 0, [0, 2]), (10, 20, 7, [0, 6]), (20, 31, 8, [1, 0])])
+  expect not accepts([(5, 10, 0, [2, 0]), (10, 20, 7, [6, 0]), (20, 31, 8, [0, 0])])
+}
+
 test "a downlink that's too high, too low or outside a window is refused" {
   expect not accepts([(5, 10, 0, [0, 2]), (10, 20, 8, [0, 6]), (20, 31, 8, [0, 0])])
   expect not accepts([(5, 10, 0, [0, 2]), (10, 20, 7, [0, 6]), (20, 31, 7, [0, 0])])
