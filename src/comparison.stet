@@ -9,17 +9,20 @@ import ./timeline { Timeline }
 
 pub data Comparison { old_accounts: List<Account>, new_plan: BestPlan }
 
-pub fn compare(timeline: Timeline) -> Comparison {
-  claim is_best(result.new_plan, timeline)
+// Whether the new plan is the best one for these volumes, and the old accounts are those of the
+// schedule that the C module gave for them, which is fullest first.
+pub spec fn is_comparison_of(comparison: Comparison, timeline: Timeline) -> Bool {
+  is_best(comparison.new_plan, timeline)
+    and any Legacy.fullest_first(volumes) returned schedule {
+      volumes == timeline
+        and is_possible(timeline, schedule)
+        and is_fullest_first(timeline, schedule)
+        and are_accounts_of(comparison.old_accounts, timeline, schedule)
+    }
+}
 
-  // The old accounts are those of the C module's schedule for these volumes, which is fullest
-  // first.
-  claim any Legacy.fullest_first(volumes) returned schedule {
-    volumes == timeline
-      and is_possible(timeline, schedule)
-      and is_fullest_first(timeline, schedule)
-      and are_accounts_of(result.old_accounts, timeline, schedule)
-  }
+pub fn compare(timeline: Timeline) -> Comparison {
+  claim is_comparison_of(result, timeline)
 
   // The new plan never loses more blocks than the old one, whatever the C module returns.
   claim result.new_plan.accounts.sum(account => account.lost)

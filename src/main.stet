@@ -1,7 +1,10 @@
 import cli
 import io
-import ./comparison { compare }
+import json
+import ./comparison { compare, is_comparison_of }
+import ./plan { Plan, are_volumes_of, has_clear_names }
 import ./plan_file
+import ./plan_rules { keeps_to_plan, possible_schedules_keep_to_plan }
 import ./report
 
 // Shares a probe's transmission windows among its recorders.
@@ -15,6 +18,15 @@ const exit_unavoidable_loss = 1
 const exit_bad_input = 2
 const exit_output_lost = 3
 
+// A report is only made of checked plans, and its amounts keep to the plan that was read.
+claim before report.render(timeline, plans) {
+  is_comparison_of(plans, timeline) and any json.decode_strict<Plan>(_) returned plan {
+    has_clear_names(plan)
+      and are_volumes_of(timeline, plan)
+      and keeps_to_plan(plan, timeline, plans.new_plan.schedule)
+  }
+}
+
 fn main() -> u8 {
   options = cli.read<Options>("downlink") catch e { return cli.report(e) }
   timeline = plan_file.parse(io.reader_or_stdin(options.plan.path()).read_all()) catch e {
@@ -22,6 +34,12 @@ fn main() -> u8 {
   }
 
   plans = compare(timeline)
+  prove every plan: Plan {
+    if are_volumes_of(timeline, plan) { keeps_to_plan(plan, timeline, plans.new_plan.schedule) }
+  } by {
+    possible_schedules_keep_to_plan(plan, timeline, plans.new_plan.schedule)
+  }
+
   io.write_stdout(report.render(timeline, plans)) catch e {
     return io.report(exit_output_lost, "downlink: the output is incomplete: {e}")
   }

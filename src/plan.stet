@@ -93,7 +93,7 @@ pub spec fn finished_by(observation: NamedObservation, block_bits: BlockBits, ti
   bits / block_bits + if bits % block_bits == 0 { 0 } else { 1 }
 }
 
-spec fn is_for(plan: Plan, observation: NamedObservation, r: Int) -> Bool {
+pub spec fn is_for(plan: Plan, observation: NamedObservation, r: Int) -> Bool {
   plan.recorders.get(r) is some(recorder) and recorder.name == observation.recorder
 }
 
