@@ -1,4 +1,6 @@
 import system { FakeDisk, FakeEnv, FakeLog, FakeStdout }
+import ./printed_report { follow_table, read_report }
+import ./sample_plans { SamplePlan, plain_periods, to_json }
 
 const flyby: Str = embed "../examples/flyby.json"
 
@@ -47,4 +49,19 @@ test "pictures that overflow an empty recorder are lost in their own period" {
 test "a mistake in the plan is reported, and nothing is printed" {
   expect run_on(flyby.replace(`"start": 3000`, `"start": 1500`)) == 2
   expect Stdout.out == "" and Log.lines == ["downlink: two windows overlap at 1500 s"]
+}
+
+test "carrying out the printed amounts does just what the report says" (sample: SamplePlan) {
+  plan = sample.plan()
+  exit_code = run_on(to_json(plan))
+  if plain_periods(plan) is none {
+    expect exit_code == 2 and Stdout.out == ""
+    return
+  }
+
+  printed = read_report(Stdout.out.utf8_lossy())
+  probe = follow_table(plan, printed.transmissions)
+  expect printed.new_replay == probe.replay_rows()
+  expect printed.verdict == probe.verdict()
+  expect exit_code == if probe.lost() == 0 { 0 } else { 1 }
 }

@@ -1,0 +1,131 @@
+// Reads a report as an operator would, and carries out its amounts on the plan as it was written.
+// It shares no code with the program's volumes, replay or report.
+import ./plan { Plan }
+import ./sample_plans { blocks_carried, blocks_recorded, cuts }
+
+// A line of a table, cut at its spaces.
+pub type Row = List<Text>
+
+pub data PrintedReport {
+  verdict: Text,
+  transmissions: List<Row>,
+  new_replay: List<Row>,
+  old_replay: List<Row>,
+}
+
+pub fn read_report(output: Str) -> PrintedReport {
+  [verdict, transmissions, new_replay, old_replay] =
+    output.split_text("\n\n").list() else panic("a report has four parts")
+  PrintedReport {
+    verdict,
+    transmissions: read_table("Blocks to transmit", transmissions),
+    new_replay: read_table("Replay of the new plan", new_replay),
+    old_replay: read_table("Replay of the old plan (fullest first)", old_replay),
+  }
+}
+
+fn read_table(title: Str, section: Str) -> List<Row> {
+  lines = section.lines()
+  expect lines[0] == title
+  lines[1..].map(line => row_of(line))
+}
+
+fn row_of(line: Str) -> Row { line.words().map(word => "{word}") }
+
+// What has become of one recorder's blocks so far.
+type Tally { produced: Int, sent: Int, held: Int, lost: Int, peak: Int }
+
+// `first_loss` is the first period in which a block was lost, counted from 0.
+pub type Probe { plan: Plan, tallies: List<Tally>, pub readonly first_loss: Int? }
+
+// Plays the plan through. In each period, `choose` is given its position, its downlink and what
+// each recorder could send, and says what each does send.
+fn fly(plan: Plan, choose: fn(Int, Int, [Int]) -> List<Int>) -> Probe {
+  var first_loss: Int? = none
+  var tallies = plan.recorders.map(recorder => {
+    stored = recorder.stored
+    Tally { produced: stored, sent: 0, held: stored, lost: 0, peak: stored }
+  })
+
+  times = cuts(plan)
+  for p in 0..times.size - 1 {
+    for r, recorder in plan.recorders {
+      produced = recorder.stored + Int(blocks_recorded(plan, r, times[p + 1]))
+      tallies[r].held += produced - tallies[r].produced
+      tallies[r].produced = produced
+    }
+
+    downlink = Int(blocks_carried(plan, times[p], times[p + 1]))
+    backlog = tallies.map(tally => tally.held)
+    amounts = choose(p, downlink, backlog)
+
+    // The window is neither exceeded, nor left idle while there's a block to send.
+    expect amounts.size == tallies.size
+    expect amounts.sum() == min(downlink, backlog.sum())
+
+    for r, recorder in plan.recorders {
+      expect 0 <= amounts[r] <= backlog[r]
+      edit tally = tallies[r]
+      overflow = max(tally.held - amounts[r] - recorder.capacity, 0)
+      tally.sent += amounts[r]
+      tally.lost += overflow
+      tally.held -= amounts[r] + overflow
+      tally.peak = max(tally.peak, tally.held)
+      if overflow > 0 and first_loss is none { first_loss = p }
+    }
+  }
+
+  Probe { plan, tallies, first_loss }
+}
+
+// Sends what the table says. It has to list just the periods that can carry a block, in order.
+pub fn follow_table(plan: Plan, rows: [Row]) -> Probe {
+  names = plan.recorders.map(recorder => recorder.name)
+  expect rows[0] == row_of("period start end capacity") + names
+
+  times = cuts(plan)
+  var next = 1
+  probe = fly(plan, (p, downlink, backlog) => {
+    if downlink == 0 { return List.filled(backlog.size, 0) }
+    row = rows[next]
+    next += 1
+    expect row[..4] == row_of("{p + 1} {times[p]} {times[p + 1]} {downlink}")
+    row[4..].map(cell => cell.to_int() else panic("an amount is a number"))
+  })
+
+  expect next == rows.size
+  probe
+}
+
+pub fn Probe.lost(self) -> Int { @tallies.sum(tally => tally.lost) }
+
+// The first line that the report should have.
+pub fn Probe.verdict(self) -> Text {
+  p = @first_loss else return "The new plan loses nothing."
+  times = cuts(@plan)
+  "Loss cannot be avoided in period {p + 1}, from {times[p]} s to {times[p + 1]} s."
+}
+
+// The replay's table that the report should have.
+pub fn Probe.replay_rows(self) -> List<Row> {
+  var rows: List<Row> = [row_of("recorder produced sent stored lost highest fill")]
+  var highest = 0
+  for r, recorder in @plan.recorders {
+    per_mille = 1000 * @tallies[r].peak / recorder.capacity
+    highest = max(highest, per_mille)
+    rows.push(summed_row(recorder.name, @tallies[r..r + 1], per_mille))
+  }
+
+  rows + [summed_row("(all)", @tallies, highest)]
+}
+
+fn summed_row(name: Str, tallies: [Tally], per_mille: Int) -> Row {
+  [
+    name,
+    "{tallies.sum(tally => tally.produced)}",
+    "{tallies.sum(tally => tally.sent)}",
+    "{tallies.sum(tally => tally.held)}",
+    "{tallies.sum(tally => tally.lost)}",
+    "{(F64(per_mille) / 10.0).to_fixed(1)}%",
+  ]
+}
