@@ -1,5 +1,5 @@
 import system { FakeDisk, FakeEnv, FakeLog, FakeStdout }
-import ./printed_report { follow_table, read_report }
+import ./printed_report { follow_old_rule, follow_table, read_report }
 import ./sample_plans { SamplePlan, plain_periods, to_json }
 
 const flyby: Str = embed "../examples/flyby.json"
@@ -46,6 +46,54 @@ test "pictures that overflow an empty recorder are lost in their own period" {
   expect Stdout.out.contains("(all)         1701  1300     400     1        100.0%")
 }
 
+// The camera needs all of the first window, and is still 5 blocks short of room. The old rule gives
+// it only 25 of those 50 blocks. The magnetometer cuts that window in three, and pads a block.
+const short_window = """
+  \{
+    "block_bits": 8,
+    "recorders": [
+      \{"name": "camera", "capacity": 100, "stored": 60},
+      \{"name": "radar", "capacity": 50, "stored": 40},
+      \{"name": "mag", "capacity": 30}
+    ],
+    "observations": [
+      \{"recorder": "camera", "start": 60, "end": 70, "rate": 76},
+      \{"recorder": "mag", "start": 20, "end": 30, "rate": 10},
+      \{"recorder": "mag", "start": 100, "end": 110, "rate": 4}
+    ],
+    "windows": [\{"start": 80, "end": 100, "rate": 80}, \{"start": 0, "end": 50, "rate": 8}]
+  }
+  """
+
+test "when loss can't be avoided, the whole report is still printed" {
+  expect run_on(short_window) == 1
+  expect Stdout.out == """
+    Loss cannot be avoided in period 5, from 60 s to 70 s.
+
+    Blocks to transmit
+    period  start  end  capacity  camera  radar  mag
+         1      0   20        20      20      0    0
+         2     20   30        10      10      0    0
+         3     30   50        20      20      0    0
+         7     80  100       200     100     40   13
+
+    Replay of the new plan
+    recorder  produced  sent  stored  lost  highest fill
+    camera         155   150       0     5        100.0%
+    radar           40    40       0     0         80.0%
+    mag             18    13       5     0         43.3%
+    (all)          213   203       5     5        100.0%
+
+    Replay of the old plan (fullest first)
+    recorder  produced  sent  stored  lost  highest fill
+    camera         155   125       0    30        100.0%
+    radar           40    40       0     0         80.0%
+    mag             18    13       5     0         43.3%
+    (all)          213   178       5    30        100.0%
+
+    """
+}
+
 test "a mistake in the plan is reported, and nothing is printed" {
   expect run_on(flyby.replace(`"start": 3000`, `"start": 1500`)) == 2
   expect Stdout.out == "" and Log.lines == ["downlink: two windows overlap at 1500 s"]
@@ -64,4 +112,9 @@ test "carrying out the printed amounts does just what the report says" (sample: 
   expect printed.new_replay == probe.replay_rows()
   expect printed.verdict == probe.verdict()
   expect exit_code == if probe.lost() == 0 { 0 } else { 1 }
+
+  old_probe = follow_old_rule(plan)
+  expect printed.old_replay == old_probe.replay_rows()
+  expect probe.lost() <= old_probe.lost()
+  if probe.first_loss is some(p) { expect old_probe.first_loss is some(old_p) and old_p <= p }
 }

@@ -97,6 +97,34 @@ pub fn follow_table(plan: Plan, rows: [Row]) -> Probe {
   probe
 }
 
+// Sends by the old rule. There may be too many blocks to choose one at a time, so this searches for
+// how many of each recorder's get their turn before the downlink runs out.
+pub fn follow_old_rule(plan: Plan) -> Probe {
+  fly(plan, (_, downlink, backlog) => List.filled_by(backlog.size, r => {
+    var sent = 0
+    for bit in reverse 0..32 {
+      more = sent + (1 << bit)
+      if more <= backlog[r] and turn_of(plan, backlog, r, more) <= downlink { sent = more }
+    }
+
+    sent
+  }))
+}
+
+// The place of recorder r's nth block in the old rule's order. By then, no recorder is fuller than
+// r, and those listed before it are emptier.
+fn turn_of(plan: Plan, backlog: [Int], r: Size, n: Int) -> i128 {
+  held = i128(backlog[r] - n + 1)
+  var turn: i128 = 1
+  for other, recorder in plan.recorders {
+    tie = if other < r { 1 } else { 0 }
+    kept = (held * recorder.capacity - tie) / plan.recorders[r].capacity
+    turn += max(backlog[other] - kept, 0)
+  }
+
+  turn
+}
+
 pub fn Probe.lost(self) -> Int { @tallies.sum(tally => tally.lost) }
 
 // The first line that the report should have.
