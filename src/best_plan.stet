@@ -27,6 +27,15 @@ pub spec fn is_best(plan: BestPlan, timeline: Timeline) -> Bool {
     and is_verdict_true
 }
 
+pub proof fn verdict_matches_accounts(plan: BestPlan, timeline: Timeline) {
+  require is_best(plan, timeline)
+  claim (plan.first_loss is none) == (plan.accounts.sum(account => account.lost) == 0)
+
+  if plan.first_loss is some(p) {
+    loss_only_grows(timeline, plan.schedule, p + 1, timeline.periods.size)
+  }
+}
+
 // Returns none unless the schedule can be carried out and the evidence shows that it's the best.
 pub fn verify(timeline: Timeline, proposal: Proposal) -> BestPlan? {
   claim if result is some(plan) { is_best(plan, timeline) }

@@ -1,6 +1,7 @@
 import cli
 import io
 import json
+import ./best_plan
 import ./comparison { compare, is_comparison_of }
 import ./plan { Plan, are_volumes_of, has_clear_names }
 import ./plan_file
@@ -28,6 +29,19 @@ claim before report.render(timeline, plans) {
 }
 
 fn main() -> u8 {
+  // Unless the output is lost, the report is all that's printed, and the exit code says whether its
+  // new plan loses anything. The codes are README.md's.
+  claim every report.render(_, plans) returned text {
+    lost = plans.new_plan.accounts.sum(account => account.lost)
+    result == 3 or (io.printed() == text.bytes and result == if lost == 0 { 0 } else { 1 })
+  }
+
+  claim (result == 3) == io.write_stdout failed _
+
+  // A plan that's refused gets no report, and every other one does.
+  claim if plan_file.parse failed _ { result == 2 and io.write_stdout never called }
+  claim not (plan_file.parse returned _) or report.render returned _
+
   options = cli.read<Options>("downlink") catch e { return cli.report(e) }
   timeline = plan_file.parse(io.reader_or_stdin(options.plan.path()).read_all()) catch e {
     return io.report(exit_bad_input, "downlink: {e}")
@@ -44,5 +58,6 @@ fn main() -> u8 {
     return io.report(exit_output_lost, "downlink: the output is incomplete: {e}")
   }
 
+  proof best_plan.verdict_matches_accounts(plans.new_plan, timeline)
   if plans.new_plan.first_loss is none { 0 } else { exit_unavoidable_loss }
 }
