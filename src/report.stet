@@ -3,7 +3,8 @@ import unicode
 import ./comparison { Comparison }
 import ./fill { Fill }
 import ./replay { Account, highest_fill, total_lost }
-import ./timeline { Schedule, Timeline }
+import ./rules { downlink_in }
+import ./timeline { Blocks, Period, Schedule, Timeline }
 
 pub fn render(timeline: Timeline, comparison: Comparison) -> Text {
   Comparison { old_accounts, new_plan } = comparison
@@ -22,9 +23,15 @@ fn verdict(timeline: Timeline, first_loss: Size?) -> Text {
 }
 
 fn transmissions_table(timeline: Timeline, schedule: Schedule) -> Text {
+  claim any unicode.format_table(cells, _) returned text {
+    text == result and lists_amounts(cells, timeline, schedule, timeline.periods.size)
+  }
+
   headings: List<Text> = ["period", "start", "end", "capacity"]
   var rows: List<List<Text>> = [headings + timeline.recorders.map(recorder => recorder.name)]
   for p, period in timeline.periods {
+    invariant lists_amounts(rows, timeline, schedule, p)
+
     if period.downlink == 0 { continue }
     cells: List<Text> = ["{p + 1}", "{period.start}", "{period.end}", "{period.downlink}"]
     rows.push(cells + schedule.sent[p].map(blocks => "{blocks}"))
@@ -52,4 +59,37 @@ fn accounts_table(timeline: Timeline, accounts: [Account]) -> Text {
   ])
 
   unicode.format_table(rows, [:left, :right, :right, :right, :right, :right])
+}
+
+// The rest of this file says what the table of amounts holds, for its claim. None of it is run.
+
+// Whether the rows list just those of the first n periods that can carry a block, in order, with
+// each recorder's amount under its name.
+spec fn lists_amounts(rows: [List<Text>], timeline: Timeline, schedule: Schedule, n: Int) -> Bool {
+  rows.size == rows_above(timeline, n)
+    and (every r, recorder in timeline.recorders { rows[0].get(4 + r) == recorder.name })
+    and every p, period in timeline.periods {
+      if p < n and period.downlink > 0 {
+        rows.get(rows_above(timeline, p)) is some(row)
+          and schedule.sent.get(p) is some(sent)
+          and shows(row, p, period, sent)
+      }
+    }
+}
+
+// The headings, and a row for each period before p that can carry a block.
+spec fn rows_above(timeline: Timeline, p: Int) -> Int {
+  claim result >= 1
+
+  if p <= 0 { return 1 }
+  rows_above(timeline, p - 1) + if downlink_in(timeline, p - 1) > 0 { 1 } else { 0 }
+}
+
+spec fn shows(row: [Text], p: Size, period: Period, sent: [Blocks]) -> Bool {
+  row.size == 4 + sent.size
+    and row[0] == "{p + 1}"
+    and row[1] == "{period.start}"
+    and row[2] == "{period.end}"
+    and row[3] == "{period.downlink}"
+    and every r, blocks in sent { row[4 + r] == "{blocks}" }
 }
