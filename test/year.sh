@@ -4,14 +4,21 @@
 set -eu
 
 # Prints a plan for recorders of about this capacity, and saves its count of blocks in "produced".
+# It also lists the recorders, observations and windows in "parts", and their times in "times".
 generate() {
   awk -v capacity="$1" '
     function below(n) { seed = (seed * 16807) % 2147483647; return seed % n }
+    function list_span(kind, from, to, bits, owner) {
+      print kind, from, to, bits, owner > "parts"
+      print from "\n" to > "times"
+    }
     BEGIN {
       seed = 1
       printf "{\"block_bits\": 96, \"recorders\": ["
       for (r = 0; r < 12; r++) {
-        printf "%s{\"name\": \"r%d\", \"capacity\": %d}", r ? "," : "", r, capacity + below(capacity)
+        blocks = capacity + below(capacity)
+        printf "%s{\"name\": \"r%d\", \"capacity\": %d}", r ? "," : "", r, blocks
+        print "recorder", r, blocks > "parts"
       }
       printf "], \"observations\": ["
       for (i = 0; i < 365 * 12; i++) {
@@ -19,11 +26,14 @@ generate() {
         produced += int((seconds * rate + 95) / 96)
         printf "%s{\"recorder\": \"r%d\", \"start\": %d, \"end\": %d, \"rate\": %d}",
           i ? "," : "", i % 12, start, start + seconds, rate
+        list_span("observation", start, start + seconds, rate, i % 12)
       }
       printf "], \"windows\": ["
       for (i = 0; i < 365 * 2; i++) {
+        start = i * 43200; rate = 70000 + below(140000)
         printf "%s{\"start\": %d, \"end\": %d, \"rate\": %d}",
-          i ? "," : "", i * 43200, i * 43200 + 3600, 70000 + below(140000)
+          i ? "," : "", start, start + 3600, rate
+        list_span("window", start, start + 3600, rate)
       }
       print "]}"
       printf "%.0f\n", produced > "produced"
@@ -52,6 +62,52 @@ check_report() {
     }' report
 }
 
+# Carries out the printed amounts, recorder by recorder, on the plan as it was generated.
+replay_report() {
+  sort -nu times > cuts
+  awk '
+    function expect(holds, what) { if (!holds) { print what; failed = 1 } }
+    FILENAME == "cuts" { cut[FNR] = $1; period_at[$1] = FNR; periods = FNR - 1 }
+    FILENAME == "parts" && $1 == "recorder" { capacity[$2] = $3 }
+    FILENAME == "parts" && $1 == "observation" {
+      before = 0
+      for (p = period_at[$2]; cut[p] < $3; p++) {
+        finished = int(((cut[p + 1] - $2) * $4 + (cut[p + 1] == $3 ? 95 : 0)) / 96)
+        recorded[p, $5] += finished - before
+        before = finished
+      }
+    }
+    FILENAME == "parts" && $1 == "window" {
+      for (p = period_at[$2]; cut[p] < $3; p++) downlink[p] = int((cut[p + 1] - cut[p]) * $4 / 96)
+    }
+    FILENAME != "report" { next }
+    /^Loss cannot be avoided in period/ { named = $7 + 0 }
+    /^ *[0-9]/ {
+      expect($2 == cut[$1] && $3 == cut[$1 + 1] && $4 == downlink[$1], "not a period: " $0)
+      for (r = 0; r < 12; r++) amount[$1, r] = $(5 + r)
+    }
+    /%$/ && !($1 in new_account) { new_account[$1] = $3 " " $4 " " $5 }
+    END {
+      for (p = 1; p <= periods; p++) {
+        spare = downlink[p]
+        for (r = 0; r < 12; r++) {
+          spare -= amount[p, r]; sent[r] += amount[p, r]; held[r] += recorded[p, r] - amount[p, r]
+          expect(held[r] >= 0, "r" r " sends more than it has in period " p)
+          if (held[r] <= capacity[r]) continue
+          lost[r] += held[r] - capacity[r]; held[r] = capacity[r]
+          if (!first_loss) first_loss = p
+        }
+        expect(spare >= 0, "period " p " sends more than it can carry")
+      }
+      for (r = 0; r < 12; r++) {
+        account = sprintf("%.0f %.0f %.0f", sent[r], held[r], lost[r])
+        expect(account == new_account["r" r], "r" r " really sends, stores and loses " account)
+      }
+      expect(first_loss + 0 == named + 0, "the first loss is really in period " first_loss)
+      exit failed
+    }' cuts parts report
+}
+
 # Usage: try CAPACITY CODE
 try() {
   generate "$1" > plan.json
@@ -59,6 +115,7 @@ try() {
   "$PROGRAM" plan.json > report || code=$?
   [ "$code" = "$2" ] || { echo "capacity $1: expected exit code $2, but got $code"; exit 1; }
   check_report
+  replay_report
 }
 
 try 50000000 0
