@@ -41,14 +41,12 @@ pub fn follows_old_rule(timeline: Timeline, schedule: Schedule) -> Bool {
   recorders = timeline.recorders
   var levels = recorders.map(recorder => Int(recorder.stored))
   for p, period in timeline.periods {
-    invariant levels.size == recorders.size
     invariant every r, level in levels { level == stored_after(timeline, schedule, r, p) }
     invariant every earlier in 0..p { takes_from_fullest(timeline, schedule, earlier) }
 
     sent = schedule.sent[p]
     backlog = List.filled_by(recorders.size, r => levels[r] + period.recorded[r] - sent[r])
     prove every r, blocks in backlog { blocks == backlog_after(timeline, schedule, r, p) }
-    prove every r, blocks in sent { blocks == sent_in(schedule, r, p) }
     if sent.sum() != period.downlink and backlog.any(blocks => blocks != 0) { return false }
     if not were_fullest(timeline, sent, backlog) { return false }
     levels = List.filled_by(recorders.size, r => min(backlog[r], recorders[r].capacity))

@@ -98,6 +98,7 @@ proof fn periods_are_inside(plan: Plan, timeline: Timeline, window: Span) {
     if overlaps(period, window.start, window.end) { is_inside(period, window) }
   }
 
+  // Time is cut at both ends of the window, so no period straddles either.
   prove starts_or_ends_at(plan, window.start) and starts_or_ends_at(plan, window.end)
 
   cut_is_between_periods(timeline.periods, window.start)
@@ -108,8 +109,6 @@ proof fn cut_is_between_periods(periods: [Period], time: Int) {
   require are_consecutive(periods), is_cut_at(periods, time)
   claim every period in periods { time <= period.start or period.end <= time }
   claim periods.size > 0 and periods[0].start <= time <= periods[periods.size - 1].end
-
-  periods_are_in_order(periods)
 }
 
 // The first n periods send no more than the window has carried when they end.
@@ -137,11 +136,7 @@ proof fn window_is_not_exceeded(
       prove seconds >= period.end - period.start
       prove sent <= period.downlink
       prove period.downlink * plan.block_bits <= (period.end - period.start) * window.rate
-    } else {
-      prove sent == 0 and seconds >= 0
     }
-
-    prove sent * plan.block_bits <= seconds * window.rate
   }
 }
 
@@ -167,8 +162,6 @@ proof fn produced_is_recorded(plan: Plan, timeline: Timeline, r: Int, p: Int) {
     prove every observation in plan.observations {
       finished_for(plan, observation, r, timeline.periods[0].start) == 0
     }
-
-    prove recorded_by(plan, r, timeline.periods[0].start) == 0
   }
 }
 
@@ -180,11 +173,11 @@ proof fn everything_is_produced(plan: Plan, timeline: Timeline, r: Int) {
   observations_are_covered(plan, timeline)
   if timeline.periods.last() is some(last) {
     produced_is_recorded(plan, timeline, r, timeline.periods.size - 1)
+
+    // By then every observation has ended, and its last block is padded.
     prove every observation in plan.observations {
       finished_for(plan, observation, r, last.end) == observed_for(plan, observation, r)
     }
-  } else {
-    prove plan.observations.get(0) is none
   }
 }
 
@@ -197,6 +190,8 @@ proof fn observations_are_covered(plan: Plan, timeline: Timeline) {
       and observation.end <= periods[periods.size - 1].end
   } by {
     prove starts_or_ends_at(plan, observation.start) and starts_or_ends_at(plan, observation.end)
+
+    // Both of its ends are cuts, and no cut is outside the periods.
     cut_is_between_periods(timeline.periods, observation.start)
     cut_is_between_periods(timeline.periods, observation.end)
   }

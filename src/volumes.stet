@@ -62,8 +62,6 @@ fn downlinks_match(periods: [Period], plan: Plan) -> Bool {
 
   var in_contact = List.filled(periods.size, false)
   for at, window in plan.windows {
-    invariant in_contact.size == periods.size
-    invariant every done in plan.windows[..at] { has_downlink_of(periods, done, plan.block_bits) }
     invariant every p, period in periods {
       in_contact[p] == any done in plan.windows[..at] { overlaps(period, done.start, done.end) }
     }
@@ -88,7 +86,6 @@ fn recordings_match(timeline: Timeline, plan: Plan, r: Size) -> Bool {
   periods = timeline.periods
   var expected = List.filled(periods.size, i128(0))
   for at, observation in plan.observations {
-    invariant expected.size == periods.size
     invariant every p, period in periods {
       expected[p]
         == plan.observations[..at].sum(done => finished_for(plan, done, r, period.end))
