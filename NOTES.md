@@ -14,6 +14,7 @@
 4. The new plan never loses more blocks than the old one.
 5. When nothing has to be lost, no plan has a lower highest fill level than the new one.
 6. Loss is only called unavoidable in a period if no plan gets to the end of it without loss, and the new plan loses nothing sooner.
+7. Carrying out the printed amounts gives just the new plan's printed replay. The old plan's is that of the fullest-first rule on the same volumes.
 
 ## Other rules
 - An observation's last block is padded, and counts as a whole one. A block belongs to the period in which its last bit is recorded.
@@ -22,4 +23,5 @@
 - Observations and windows can be listed in any order. Observations that overlap add up, even on one recorder. Windows may touch, but a plan in which they overlap is refused.
 - A plan is refused if it has an unknown field, or two recorders with the same name.
 - The new plan leaves no window idle while a recorder holds a block.
+- A fill level is printed rounded down, so 100.0% always means full.
 - Only the highest fill of all the recorders is minimized, so any one of them may get fuller than under the old rule. Every block is worth the same, so any one of them may lose more, too.

@@ -45,27 +45,37 @@ It's a JSON file like [examples/flyby.json](examples/flyby.json), or `-` for sta
 | `observations` | Each has its `recorder`'s name, a `start`, an `end` and a `rate`. |
 | `windows` | Each has a `start`, an `end` and a `rate`. |
 
-Numbers are whole, and at most 4,294,967,295. That's also the most blocks that a plan can produce in all, or a period can carry. A year's plan for 12 recorders, with two windows a day, takes up to about 2 seconds, and four years' about 25.
+Numbers are whole, and at most 4,294,967,295. That's also the most blocks that a plan can produce in all, or a period can carry. A year's plan for 12 recorders, with two windows a day, takes up to about 2 seconds, and four years' up to about 40.
 
 ## What's proved, checked and tested
-The proofs take the C module's volumes as given, and count whole blocks at the ends of periods (see [NOTES.md](NOTES.md)).
+The proofs start from the plan as it's decoded from JSON, and count whole blocks at the ends of periods (see [NOTES.md](NOTES.md)). They're about runs that finish, and don't rule out a panic.
 
 **Proved**
 - The replay counts every block exactly once, as sent, stored or lost.
 - It accepts a complete plan if, and only if, nothing is sent beyond a period's capacity, before it's recorded or after it's lost.
+- A replay's highest fill is a level that some recorder reached, and that none went above. It's 0 if nothing is ever stored. Writing it as a percentage is only tested.
+- The table of amounts has a row for just those periods that can carry a block, in order, with each recorder's amount under its name. The proof stops at that table's cells.
+- Unless the output can't be written, the report is printed whole, and the exit code is then 0 if the new plan loses nothing, and 1 if it loses anything. A plan that's refused gets no report, and the code 2.
 
-**Checked on every run.** Neither planner is proved. Both plans go through that replay, and the new one comes with a minimum cut as evidence. The command panics, and prints no plan, if a check fails. It's proved that if they pass:
+**Checked on every run.** The C module and the new planner aren't proved. The volumes are checked against the observation plan, both plans go through the replay, the old one is checked against its rule, and the new one comes with a minimum cut as evidence. The command panics, and prints no plan, if a check fails. It's proved that if they pass:
+- Time is cut just where an observation or a window starts or ends. A period in a window can carry just the whole blocks that fit in its own seconds.
+- In all of a window's periods together, the new plan sends no more bits than the window can carry, and it sends nothing outside a window.
+- Each recorder's blocks add up to what it held at the start and what the observations that name it produce. Each block arrives in the period in which its last bit is recorded, and isn't sent sooner.
+- The old plan's accounts are those of the C module's schedule for these same volumes. In each period that schedule sends all that it can, and each recorder that sends was, before its last block, at least as full as the others are left. A tie goes to the first.
 - No plan loses fewer blocks than the new one, so it never loses more than the old one.
 - If it loses nothing, no plan without loss has a lower highest fill level.
 - If a period is named, every plan has lost a block by the end of it, and the new one loses none sooner.
 
 **Only tested**
-- That both planners always pass those checks. The new one is also compared with an exhaustive search on small plans.
+- That the C module always passes those checks. Its volumes are compared with a plain reading of drawn JSON plans, with numbers up to 32 bits. Both they and its fullest-first rule are also compared with models that count single bits and blocks.
+- That the new planner always passes them, on drawn timelines with up to 16 recorders. It's compared with an exhaustive search on small ones with up to 4.
 - That the new plan leaves no window idle while there's data to send.
-- The C module's volumes and its fullest-first rule, against models that count single bits and blocks.
-- Reading the JSON, and printing the report.
+- Reading the file, decoding its JSON, and refusing overlapping windows or too many blocks. So is that every valid plan is accepted.
+- The rest of the report: its first line, the replays' tables, which plan each table shows, and the layout. Tests carry out the printed amounts recorder by recorder, on drawn plans with up to 7 recorders and on a year's plans with 12. On the drawn ones they check every other cell too.
 
 ## Where things are
 - legacy/ is the old C module, and src/legacy.stet and src/legacy.c call it, in a sandbox.
 - src/network.stet builds the flow network, and src/planner.stet searches with it.
-- src/rules.stet defines what a plan does. src/replay.stet, src/bottleneck.stet and src/best_plan.stet are the checks.
+- src/plan.stet defines an observation plan's volumes, and src/rules.stet what a schedule does with them. src/plan_rules.stet joins the two, to give the spec's rules in seconds, bits and names.
+- src/volumes.stet, src/replay.stet, src/old_plan.stet, src/bottleneck.stet and src/best_plan.stet are the checks.
+- src/sample_plans.tests draws observation plans, and src/printed_report.tests carries out their reports.
