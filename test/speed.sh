@@ -1,0 +1,51 @@
+#!/bin/sh
+# A plan of this size should take about half a second. The limit is far above that, and counts only
+# processor time, so that a slow or busy machine still passes.
+set -eu
+max_seconds=10
+
+# Usage: generate RECORDERS DAYS HOURS LOAD CAPACITY
+# Each day has an observation for each recorder, and two windows of HOURS. The observations produce
+# about LOAD percent of what the windows carry. After the last window, 500,000 more blocks arrive.
+generate() {
+  awk -v recorders="$1" -v days="$2" -v hours="$3" -v percent="$4" -v capacity="$5" '
+    function below(n) { seed = (seed * 16807) % 2147483647; return seed % n }
+    function span(start, seconds, rate) {
+      return sprintf("\"start\": %d, \"end\": %d, \"rate\": %d", start, start + seconds, rate)
+    }
+    BEGIN {
+      seed = 1
+      printf "{\"block_bits\": 8000, \"recorders\": ["
+      for (r = 0; r < recorders; r++) {
+        printf "%s{\"name\": \"r%d\", \"capacity\": %d}", r ? "," : "", r, capacity + below(capacity)
+      }
+      printf "], \"observations\": ["
+      for (i = 0; i < days * recorders; i++) {
+        start = int(i / recorders) * 86400 + below(80000)
+        seconds = 600 + below(5400); rate = below(55000); bits += seconds * rate
+        printf "{\"recorder\": \"r%d\", %s},", i % recorders, span(start, seconds, rate)
+      }
+      printf "{\"recorder\": \"r0\", %s}], \"windows\": [", span(days * 86400, 8000, 500000)
+      mean_rate = bits / (days * 2 * hours * 3600) * 100 / percent
+      for (i = 0; i < days * 2; i++) {
+        rate = mean_rate * (50 + below(101)) / 100
+        printf "%s{%s}", i ? "," : "", span(i * 43200, hours * 3600, rate)
+      }
+      print "]}"
+    }'
+}
+
+# Usage: try CODE RECORDERS DAYS HOURS LOAD CAPACITY
+try() {
+  expected=$1
+  shift
+  generate "$@" > plan.json
+  code=0
+  (ulimit -t "$max_seconds" && exec "$PROGRAM" plan.json) > report || code=$?
+  if [ "$code" != "$expected" ]; then
+    echo "generate $*: expected exit code $expected within $max_seconds s, but got $code"
+    exit 1
+  fi
+}
+
+try 1 12 365 8 105 200000
