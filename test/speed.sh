@@ -1,6 +1,7 @@
 #!/bin/sh
-# A plan of this size should take about half a second. The limit is far above that, and counts only
-# processor time, so that a slow or busy machine still passes.
+# A plan's time should follow its periods times its recorders, whatever its shape. That product is
+# at most about 125,000 here, which takes under a second. The limit is far above that, and counts
+# only processor time, so that a slow or busy machine still passes.
 set -eu
 max_seconds=10
 
@@ -49,3 +50,15 @@ try() {
 }
 
 try 1 12 365 8 105 200000
+
+# These run from long and narrow to short and wide, and from brief contact to unbroken contact. The
+# link is too fast, just enough or too slow. The large recorders can hold all that's recorded, and
+# the small ones can't even hold the last observation.
+for size in "1 10000" "4 2000" "12 365" "60 16"; do
+  for hours in 1 12; do
+    for load in 70 100 110; do
+      try 0 $size $hours $load 500000000
+      try 1 $size $hours $load 200000
+    done
+  done
+done
