@@ -8,6 +8,7 @@
 //                               +--> dropped --allowance--> sink
 import graph
 import ./bottleneck { Bottleneck }
+import ./draft { soonest_overflow_first }
 import ./timeline { Blocks, Schedule, Timeline, max_blocks }
 
 // `stranded` counts the blocks that found no way through. If there are any, `bottleneck` is a
@@ -22,10 +23,13 @@ pub fn route(timeline: Timeline, limits: [Blocks], allowance: Allowance? = none)
   require limits.size == timeline.recorders.size
 
   layout = Layout(timeline, allowance)
+  drafted = soonest_overflow_first(timeline, limits)
   var edges = Edges {}, supply = 0, send_edges = List<List<Size>>()
+  var held = List.filled(layout.width, 0)
   for stage, (from, to) in layout.stages {
     periods = timeline.periods[from..to]
     may_drop = allowance is some(allowed) and from >= allowed.from_period
+    sent = drafted.sent[from]
     var row = List<Size>()
     for r, recorder in timeline.recorders {
       node = layout.recorder(r, stage)
@@ -33,13 +37,17 @@ pub fn route(timeline: Timeline, limits: [Blocks], allowance: Allowance? = none)
       already_stored = if stage == 0 { recorder.stored } else { 0 }
       arriving = already_stored + periods.sum(period => period.recorded[r])
       supply += arriving
-      _ = edges.add(source, node, arriving)
-      _ = edges.add(node, next, limits[r])
-      row.push(edges.add(node, layout.transmitter(stage), max_blocks))
+
+      // The flow starts as the draft's, without the blocks that it has no room for.
+      admitted = min(arriving, limits[r] - held[r] + sent[r])
+      held[r] += admitted - sent[r]
+      _ = edges.add(source, node, arriving, flow: admitted)
+      _ = edges.add(node, next, limits[r], flow: held[r])
+      row.push(edges.add(node, layout.transmitter(stage), max_blocks, flow: sent[r]))
       if may_drop { _ = edges.add(node, dropped, max_blocks) }
     }
 
-    _ = edges.add(layout.transmitter(stage), sink, periods[0].downlink)
+    _ = edges.add(layout.transmitter(stage), sink, periods[0].downlink, flow: sent.sum())
     send_edges.push(row)
   }
 
@@ -85,17 +93,34 @@ fn Layout.recorder(self, r: Int, stage: Int) -> Int { fixed_nodes + stage * (@wi
 fn Layout.transmitter(self, stage: Int) -> Int { @recorder(@width, stage) }
 fn Layout.node_count(self) -> Int { @recorder(0, @stages.size) }
 
-type Edges { ends: List<(Int, Int)> = [], capacities: List<u32> = [] }
+// A network, and a flow through it to start from.
+type Edges { all: List<Edge> = [] }
+type Edge { from: Size, to: Size, capacity: u32, flow: u32 } where flow <= capacity
 
 // Returns the edge's number.
-fn Edges.add(edit self, from: Int, to: Int, capacity: Blocks) -> Size {
-  @ends.push((from, to))
-  @capacities.push(u32(capacity))
-  @ends.size - 1
+fn Edges.add(edit self, from: Size, to: Size, capacity: Blocks, flow: Blocks = 0) -> Size {
+  @all.push(Edge { from, to, capacity: u32(capacity), flow: u32(flow) })
+  @all.size - 1
 }
 
+// The solver can only start from nothing, so it's given what can still change: each edge's spare
+// capacity, and after it a reverse edge that can take its flow back.
 fn Edges.max_flow(self, node_count: Size) -> graph.Flow {
+  var ends = List<(Int, Int)>(), capacities = List<u32>(), already_flowing = 0
+  for edge in @all {
+    ends.extend([(edge.from, edge.to), (edge.to, edge.from)])
+    capacities.extend([edge.capacity - edge.flow, edge.flow])
+    if edge.from == source { already_flowing += edge.flow }
+  }
+
   network =
-    graph.Network.from_edges(node_count, @ends) else panic("the network is too large to number")
-  network.max_flow(source, sink, @capacities)
+    graph.Network.from_edges(node_count, ends) else panic("the network is too large to number")
+  change = network.max_flow(source, sink, capacities)
+  graph.Flow {
+    total: already_flowing + change.total,
+    edge_flows: List.filled_by(@all.size, e => {
+      @all[e].flow + change.edge_flows[2 * e] - change.edge_flows[2 * e + 1]
+    }),
+    is_source_side: change.is_source_side,
+  }
 }

@@ -26,3 +26,17 @@ test "at full capacity, the stranded blocks are the ones that a replay loses" (s
   routing = route(timeline, timeline.capacities())
   expect total_lost(replay(timeline, routing.schedule)) == routing.stranded
 }
+
+test "the solver takes back a flow that it started with, if it's in the way" {
+  var edges = Edges {}
+  _ = edges.add(source, 2, 5, flow: 5)
+  _ = edges.add(2, 3, 5, flow: 5)
+  _ = edges.add(3, sink, 5, flow: 5)
+  _ = edges.add(source, 3, 4)
+  _ = edges.add(2, sink, 3)
+  expect edges.max_flow(4) == graph.Flow {
+    total: 8,
+    edge_flows: [5, 2, 5, 3, 3],
+    is_source_side: [true, false, true, true],
+  }
+}
