@@ -15,6 +15,15 @@ fn Bottleneck.has(self, r: Int, p: Int) -> Bool {
   0 <= p < @marked.size and 0 <= r < @marked[p].size and @marked[p][r]
 }
 
+pub fn Bottleneck.stretch_count(self, r: Int) -> Int {
+  var count = 0
+  for p in 0..@marked.size {
+    if @has(r, p) and not @has(r, p + 1) { count += 1 }
+  }
+
+  count
+}
+
 // How many of the stretches' blocks can be neither sent nor stored, if recorder r may hold
 // `limits[r]`. It's zero or less if there may be room for them all.
 pub fn Bottleneck.excess(self, timeline: Timeline, limits: [Blocks]) -> Int {

@@ -2,7 +2,7 @@
 import ./bottleneck { Bottleneck }
 import ./fill { Fill }
 import ./network { Allowance, route }
-import ./timeline { Schedule, Timeline }
+import ./timeline { Recorder, Schedule, Timeline }
 
 // A schedule, and the evidence that no other is better.
 pub data Proposal { schedule: Schedule, evidence: Evidence }
@@ -79,25 +79,34 @@ fn use_spare_downlink(timeline: Timeline, edit schedule: Schedule) {
   }
 }
 
-fn clears(timeline: Timeline, bottleneck: Bottleneck, level: Fill) -> Bool {
-  bottleneck.excess(timeline, level.limits(timeline.recorders)) <= 0
-}
-
 // A limit only changes at a whole number of some recorder's blocks, so only those levels are tried.
 fn lowest_level_to_clear(timeline: Timeline, bottleneck: Bottleneck) -> Fill? {
-  if not clears(timeline, bottleneck, fill.full) { return none }
+  recorders = timeline.recorders
+  unsent = bottleneck.excess(timeline, fill.empty.limits(recorders))
+  stretches = List.filled_by(recorders.size, r => bottleneck.stretch_count(r))
+  if room_at(fill.full, recorders, stretches) < unsent { return none }
 
   var lowest = fill.full
-  for r, recorder in timeline.recorders {
+  for r, recorder in recorders {
     capacity = recorder.capacity
-    most = lowest.limits(timeline.recorders)[r]
-    if clears(timeline, bottleneck, Fill { blocks: most, capacity }) {
-      blocks = least_where(most, n => clears(timeline, bottleneck, Fill { blocks: n, capacity }))
+    most = lowest.limits(recorders)[r]
+    if room_at(Fill { blocks: most, capacity }, recorders, stretches) >= unsent {
+      blocks = least_where(most, n => {
+        room_at(Fill { blocks: n, capacity }, recorders, stretches) >= unsent
+      })
+
       lowest = Fill { blocks, capacity }
     }
   }
 
   lowest
+}
+
+// How many of a bottleneck's blocks can stay stored, if each of its stretches ends at this level.
+fn room_at(level: Fill, recorders: [Recorder], stretches: [Int]) -> Int {
+  var room = 0
+  for r, limit in level.limits(recorders) { room += stretches[r] * limit }
+  room
 }
 
 // The least number in 0..=most that passes a test, given that `most` does, and so does every number
