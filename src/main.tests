@@ -118,3 +118,40 @@ test "carrying out the printed amounts does just what the report says" (sample: 
   expect probe.lost() <= old_probe.lost()
   if probe.first_loss is some(p) { expect old_probe.first_loss is some(old_p) and old_p <= p }
 }
+
+// The next two tests are the examples for NOTES.md's open questions about parts of a block. They
+// show today's answers, and will change if the owner chooses others.
+
+test "a window that's cut in the middle of a block carries one fewer" {
+  plan = """
+    \{
+      "block_bits": 100,
+      "recorders": [\{"name": "camera", "capacity": 10, "stored": 10}, \{"name": "mag", "capacity": 9}],
+      "observations": [
+        \{"recorder": "mag", "start": 0, "end": 10, "rate": 1},
+        \{"recorder": "camera", "start": 100, "end": 110, "rate": 100}
+      ],
+      "windows": [\{"start": 0, "end": 100, "rate": 10}]
+    }
+    """
+
+  expect run_on(plan) == 0
+  expect run_on(plan.replace(`"end": 10,`, `"end": 5,`)) == 1
+}
+
+test "a block can be sent while it's being recorded, but not with link time from before" {
+  plan = """
+    \{
+      "block_bits": 100,
+      "recorders": [\{"name": "mag", "capacity": 1}],
+      "observations": [
+        \{"recorder": "mag", "start": 0, "end": 10, "rate": 1},
+        \{"recorder": "mag", "start": 20, "end": 30, "rate": 1}
+      ],
+      "windows": [\{"start": 0, "end": 10, "rate": 10}]
+    }
+    """
+
+  expect run_on(plan) == 0
+  expect run_on(plan.replace(`"mag", "start": 0`, `"mag", "start": 9`)) == 1
+}
