@@ -29,11 +29,11 @@ radar          400   356      44     0         80.0%
 (all)         1500  1300     133    67        100.0%
 ```
 
-Time is cut into *periods* wherever an observation or a window starts or ends. They're numbered from 1, and those that can carry a block are listed. "Produced" includes what a recorder held at the start.
+Time is cut into *periods* wherever an observation or a window starts or ends. Each carries only the whole blocks that fit in its own seconds. They're numbered from 1, and those that can carry a block are listed. "Produced" includes what a recorder held at the start.
 
 If every plan loses data, the first line names the first period that no plan gets through, as in `Loss cannot be avoided in period 4, from 2000 s to 3000 s.` The amounts are then those that lose the fewest blocks.
 
-It exits with 0 if nothing is lost, 1 if loss can't be avoided, 2 for bad input, and 3 if the output can't be written.
+It exits with 0 if nothing is lost, 1 if loss can't be avoided, 2 for bad input, and 3 if the output can't be written. If one of its own checks fails, it panics with 101.
 
 ## The observation plan
 It's a JSON file like [examples/flyby.json](examples/flyby.json), or `-` for standard input. Times are in seconds, and rates in bits a second.
@@ -45,10 +45,10 @@ It's a JSON file like [examples/flyby.json](examples/flyby.json), or `-` for sta
 | `observations` | Each has its `recorder`'s name, a `start`, an `end` and a `rate`. |
 | `windows` | Each has a `start`, an `end` and a `rate`. |
 
-Numbers are whole, and at most 4,294,967,295. That's also the most blocks that a plan can produce in all, or a period can carry. A year's plan for 12 recorders, with two windows a day, takes up to about 2 seconds, and four years' up to about 40.
+Numbers are whole, and at most 4,294,967,295. That's also the most blocks that a plan can produce in all, or a period can carry. Time and memory roughly follow the number of periods times the number of recorders. A year for 12 recorders, each with a daily observation, takes about a second, and four years up to about 8.
 
 ## What's proved, checked and tested
-The proofs start from the plan as it's decoded from JSON, and count whole blocks at the ends of periods (see [NOTES.md](NOTES.md)). They're about runs that finish, and don't rule out a panic.
+The proofs start from the plan as it's decoded from JSON, and count whole blocks at the ends of periods (see [NOTES.md](NOTES.md)). So "no plan" and "every plan" below leave out any that splits a block between periods, and nothing is proved about the order of events inside a period. They're about runs that finish, and don't rule out a panic.
 
 **Proved**
 - The replay counts every block exactly once, as sent, stored or lost.
@@ -60,7 +60,7 @@ The proofs start from the plan as it's decoded from JSON, and count whole blocks
 **Checked on every run.** The C module and the new planner aren't proved. The volumes are checked against the observation plan, both plans go through the replay, the old one is checked against its rule, and the new one comes with a minimum cut as evidence. The command panics, and prints no plan, if a check fails. It's proved that if they pass:
 - Time is cut just where an observation or a window starts or ends. A period in a window can carry just the whole blocks that fit in its own seconds.
 - In all of a window's periods together, the new plan sends no more bits than the window can carry, and it sends nothing outside a window.
-- Each recorder's blocks add up to what it held at the start and what the observations that name it produce. Each block arrives in the period in which its last bit is recorded, and isn't sent sooner.
+- Each recorder's blocks add up to what it held at the start and what the observations that name it produce. Each block arrives in the period in which its last bit is recorded, and isn't sent in an earlier one.
 - The old plan's accounts are those of the C module's schedule for these same volumes. In each period that schedule sends all that it can, and each recorder that sends was, before its last block, at least as full as the others are left. A tie goes to the first.
 - No plan loses fewer blocks than the new one, so it never loses more than the old one.
 - If it loses nothing, no plan without loss has a lower highest fill level.
@@ -69,13 +69,14 @@ The proofs start from the plan as it's decoded from JSON, and count whole blocks
 **Only tested**
 - That the C module always passes those checks. Its volumes are compared with a plain reading of drawn JSON plans, with numbers up to 32 bits. Both they and its fullest-first rule are also compared with models that count single bits and blocks.
 - That the new planner always passes them, on drawn timelines with up to 16 recorders. It's compared with an exhaustive search on small ones with up to 4.
-- That the new plan leaves no window idle while there's data to send.
+- That the new plan leaves none of a period's capacity unused while there's data to send.
+- Its speed, on long and wide plans with short and long windows.
 - Reading the file, decoding its JSON, and refusing overlapping windows or too many blocks. So is that every valid plan is accepted.
 - The rest of the report: its first line, the replays' tables, which plan each table shows, and the layout. Tests carry out the printed amounts recorder by recorder, on drawn plans with up to 7 recorders and on a year's plans with 12. On the drawn ones they check every other cell too.
 
 ## Where things are
 - legacy/ is the old C module, and src/legacy.stet and src/legacy.c call it, in a sandbox.
-- src/network.stet builds the flow network, and src/planner.stet searches with it.
+- src/network.stet builds the flow network, src/draft.stet gives it a flow to start from, and src/planner.stet searches with it.
 - src/plan.stet defines an observation plan's volumes, and src/rules.stet what a schedule does with them. src/plan_rules.stet joins the two, to give the spec's rules in seconds, bits and names.
 - src/volumes.stet, src/replay.stet, src/old_plan.stet, src/bottleneck.stet and src/best_plan.stet are the checks.
 - src/sample_plans.tests draws observation plans, and src/printed_report.tests carries out their reports.

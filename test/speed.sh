@@ -1,6 +1,6 @@
 #!/bin/sh
 # A plan's time should follow its periods times its recorders, whatever its shape. That product is
-# at most about 125,000 here, which takes under a second. The limit is far above that, and counts
+# at most about 125,000 here, which takes about a second. The limit is far above that, and counts
 # only processor time, so that a slow or busy machine still passes.
 set -eu
 max_seconds=10
