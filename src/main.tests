@@ -119,8 +119,7 @@ test "carrying out the printed amounts does just what the report says" (sample: 
   if probe.first_loss is some(p) { expect old_probe.first_loss is some(old_p) and old_p <= p }
 }
 
-// The next two tests are the examples for NOTES.md's open questions about parts of a block. They
-// show today's answers, and will change if the owner chooses others.
+// The next two tests are examples of NOTES.md's rules about parts of a block.
 
 test "a window that's cut in the middle of a block carries one fewer" {
   plan = """
