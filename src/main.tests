@@ -99,6 +99,12 @@ test "a mistake in the plan is reported, and nothing is printed" {
   expect Stdout.out == "" and Log.lines == ["downlink: two windows overlap at 1500 s"]
 }
 
+test "a priority that isn't a whole number from 1 to 9 is refused by name" {
+  number = each("0", "10", "-1", "2.5", "4294967297", "1e30")
+  expect run_on(flyby.replace(`"stored": 300`, "\"priority\": {number}")) == 2
+  expect Stdout.out == "" and Log.lines[0].contains("priority")
+}
+
 test "carrying out the printed amounts does just what the report says" (sample: SamplePlan) {
   plan = sample.plan()
   exit_code = run_on(to_json(plan))

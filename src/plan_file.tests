@@ -28,6 +28,12 @@ test "a plan becomes volumes, with its windows in order" {
 
 fn parse_with(before: Str, after: Str) -> Timeline { parse(example.replace(before, after)) }
 
+test "a recorder has the priority that it's given, or else 5" {
+  priority = each(1..=9)
+  timeline = parse_with(`"stored": 7`, "\"priority\": {priority}")
+  expect timeline.recorders[0].priority == priority and timeline.recorders[1].priority == 5
+}
+
 test "a plan that contradicts itself is refused" {
   expect parse_with("camera", "radar") fails Mistake.repeated_recorder("radar")
   expect parse_with(`"name": "radar"`, `"name": "sonar"`) fails Mistake.unknown_recorder("radar")

@@ -2,7 +2,7 @@
 // program.
 import ./legacy { Span }
 import ./plan { NamedObservation, Plan }
-import ./samples { RecorderCount, SampleRecorder, most_recorders }
+import ./samples { RecorderCount, SamplePriorities, SampleRecorder, most_recorders }
 import ./timeline { Blocks, Period, Recorder, max_blocks }
 
 // What a drawn number is multiplied by. The larger ones are primes, so that blocks straddle
@@ -23,6 +23,7 @@ pub data SamplePlan {
   block_units: BlockUnits,
   width: RecorderCount,
   recorders: [SampleRecorder; most_recorders],
+  priorities: SamplePriorities?,
   observations: List<SampleObservation>,
   windows: SampleWindows,
 }
@@ -41,7 +42,12 @@ pub fn SamplePlan.plan(self) -> Plan {
   recorders = List.filled_by(@width, r => {
     SampleRecorder { stored, free } = @recorders[r]
     blocks = @scale.blocks
-    Recorder { name: names[r], capacity: (stored + free) * blocks, stored: stored * blocks }
+    Recorder {
+      name: names[r],
+      capacity: (stored + free) * blocks,
+      stored: stored * blocks,
+      priority: if @priorities is some(drawn) { drawn[r] } else { 5 },
+    }
   })
 
   var observations = List<NamedObservation>()
@@ -78,7 +84,8 @@ fn SamplePlan.span_after(self, time: u32, span: SampleSpan) -> Span {
 pub fn to_json(plan: Plan) -> Text {
   recorders = plan.recorders.map(recorder => {
     stored = if recorder.stored == 0 { "" } else { ", \"stored\": {recorder.stored}" }
-    "\{\"name\": \"{recorder.name}\", \"capacity\": {recorder.capacity}{stored}}"
+    priority = if recorder.priority == 5 { "" } else { ", \"priority\": {recorder.priority}" }
+    "\{\"name\": \"{recorder.name}\", \"capacity\": {recorder.capacity}{stored}{priority}}"
   })
 
   observations = plan.observations.map(observation => {

@@ -1,5 +1,5 @@
 // Timelines for the other tests.
-import ./timeline { Blocks, Capacity, Period, Recorder, Timeline }
+import ./timeline { Blocks, Capacity, Period, Priority, Recorder, Timeline }
 
 // Empty recorders, and periods of one second, each given as its downlink and what it records.
 pub fn timeline_of(capacities: [Capacity], rows: [(Blocks, List<Blocks>)]) -> Timeline {
@@ -27,8 +27,12 @@ pub type RecorderCount = Int where 0 <= it <= most_recorders
 pub data Sample {
   width: RecorderCount,
   recorders: [SampleRecorder; most_recorders],
+  priorities: SamplePriorities?,
   periods: List<SamplePeriod>,
 }
+
+// Without these, the recorders all have the same priority.
+pub type SamplePriorities = [Priority; most_recorders]
 
 pub data SampleRecorder { stored: Few, free: Several } where stored + free > 0
 
@@ -38,7 +42,8 @@ pub data SamplePeriod { downlink: Several?, recorded: [Few; most_recorders] }
 pub fn Sample.timeline(self) -> Timeline {
   recorders = List.filled_by(@width, r => {
     SampleRecorder { stored, free } = @recorders[r]
-    Recorder { name: "r{r}", capacity: stored + free, stored }
+    priority = if @priorities is some(drawn) { drawn[r] } else { 5 }
+    Recorder { name: "r{r}", capacity: stored + free, stored, priority }
   })
 
   periods = List.filled_by(@periods.size, p => Period {

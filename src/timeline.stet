@@ -8,9 +8,18 @@ pub const max_blocks = 4_294_967_295
 pub type Blocks = Int where 0 <= it <= max_blocks
 pub type Capacity = Int where 1 <= it <= max_blocks
 
+// 1 is the most important.
+pub type Priority = Int where 1 <= it <= least_important
+
+pub const least_important = 9
+
 // `stored` is what the recorder holds before the first period.
-pub data Recorder is Json { name: Text, capacity: Capacity, stored: Blocks = 0 }
-  where stored <= capacity, "stored can't be more than capacity"
+pub data Recorder is Json {
+  name: Text,
+  capacity: Capacity,
+  stored: Blocks = 0,
+  priority: Priority = 5,
+} where stored <= capacity, "stored can't be more than capacity"
 
 // A stretch of time, in seconds, during which no observation or window starts or ends.
 pub data Period {
