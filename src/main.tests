@@ -91,6 +91,55 @@ test "when loss can't be avoided, the whole report is still printed" {
     mag             18    13       5     0         43.3%
     (all)          213   178       5    30        100.0%
 
+    Blocks that the new plan loses
+    period  start  end  camera  radar  mag
+         5     60   70       5      0    0
+
+    """
+}
+
+test "every period that loses is listed, even without priorities" {
+  plan = """
+    \{
+      "block_bits": 8,
+      "recorders": [
+        \{"name": "camera", "capacity": 10, "stored": 4},
+        \{"name": "mag", "capacity": 10, "priority": 5}
+      ],
+      "observations": [
+        \{"recorder": "camera", "start": 0, "end": 10, "rate": 8},
+        \{"recorder": "camera", "start": 20, "end": 30, "rate": 8},
+        \{"recorder": "mag", "start": 20, "end": 30, "rate": 12}
+      ],
+      "windows": [\{"start": 10, "end": 15, "rate": 8}]
+    }
+    """
+
+  expect run_on(plan) == 1
+  expect Stdout.out == """
+    Loss cannot be avoided in period 1, from 0 s to 10 s.
+
+    Blocks to transmit
+    period  start  end  capacity  camera  mag
+         2     10   15         5       5    0
+
+    Replay of the new plan
+    recorder  produced  sent  stored  lost  highest fill
+    camera          24     5      10     9        100.0%
+    mag             15     0      10     5        100.0%
+    (all)           39     5      20    14        100.0%
+
+    Replay of the old plan (fullest first)
+    recorder  produced  sent  stored  lost  highest fill
+    camera          24     5      10     9        100.0%
+    mag             15     0      10     5        100.0%
+    (all)           39     5      20    14        100.0%
+
+    Blocks that the new plan loses
+    period  start  end  camera  mag
+         1      0   10       4    0
+         4     20   30       5    5
+
     """
 }
 
@@ -116,6 +165,7 @@ test "carrying out the printed amounts does just what the report says" (sample: 
   printed = read_report(Stdout.out.utf8_lossy())
   probe = follow_table(plan, printed.transmissions)
   expect printed.new_replay == probe.replay_rows()
+  expect printed.losses == probe.loss_rows()
   expect printed.verdict == probe.verdict()
   expect exit_code == if probe.lost() == 0 { 0 } else { 1 }
 

@@ -11,23 +11,28 @@ pub data PrintedReport {
   transmissions: List<Row>,
   new_replay: List<Row>,
   old_replay: List<Row>,
+  losses: List<Row>,
 }
 
 pub fn read_report(output: Str) -> PrintedReport {
-  [verdict, transmissions, new_replay, old_replay] =
-    output.split_text("\n\n").list() else panic("a report has four parts")
-  PrintedReport {
-    verdict,
-    transmissions: read_table("Blocks to transmit", transmissions),
-    new_replay: read_table("Replay of the new plan", new_replay),
-    old_replay: read_table("Replay of the old plan (fullest first)", old_replay),
+  var sections = output.split_text("\n\n").map(section => "{section}")
+  report = PrintedReport {
+    verdict: sections.remove(0),
+    transmissions: take_table(edit sections, "Blocks to transmit"),
+    new_replay: take_table(edit sections, "Replay of the new plan"),
+    old_replay: take_table(edit sections, "Replay of the old plan (fullest first)"),
+    losses: take_table(edit sections, "Blocks that the new plan loses"),
   }
+
+  expect sections.is_empty()
+  report
 }
 
-fn read_table(title: Str, section: Str) -> List<Row> {
-  lines = section.lines()
-  expect lines[0] == title
-  lines[1..].map(line => row_of(line))
+// Returns no rows unless the next section has this title.
+fn take_table(edit sections: List<Text>, title: Str) -> List<Row> {
+  if sections.is_empty() or sections[0].lines()[0] != title { return [] }
+  section = sections.remove(0)
+  section.lines()[1..].map(line => row_of(line))
 }
 
 fn row_of(line: Str) -> Row { line.words().map(word => "{word}") }
@@ -36,12 +41,17 @@ fn row_of(line: Str) -> Row { line.words().map(word => "{word}") }
 type Tally { produced: Int, sent: Int, held: Int, lost: Int, peak: Int }
 
 // `first_loss` is the first period in which a block was lost, counted from 0.
-pub type Probe { plan: Plan, tallies: List<Tally>, pub readonly first_loss: Int? }
+pub type Probe {
+  plan: Plan,
+  tallies: List<Tally>,
+  losses: List<Row>,
+  pub readonly first_loss: Int?,
+}
 
 // Plays the plan through. In each period, `choose` is given its position, its downlink and what
 // each recorder could send, and says what each does send.
 fn fly(plan: Plan, choose: fn(Int, Int, [Int]) -> List<Int>) -> Probe {
-  var first_loss: Int? = none
+  var first_loss: Int? = none, losses = List<Row>()
   var tallies = plan.recorders.map(recorder => {
     stored = recorder.stored
     Tally { produced: stored, sent: 0, held: stored, lost: 0, peak: stored }
@@ -63,6 +73,7 @@ fn fly(plan: Plan, choose: fn(Int, Int, [Int]) -> List<Int>) -> Probe {
     expect amounts.size == tallies.size
     expect amounts.sum() == min(downlink, backlog.sum())
 
+    var overflows = List<Int>()
     for r, recorder in plan.recorders {
       expect 0 <= amounts[r] <= backlog[r]
       edit tally = tallies[r]
@@ -71,11 +82,16 @@ fn fly(plan: Plan, choose: fn(Int, Int, [Int]) -> List<Int>) -> Probe {
       tally.lost += overflow
       tally.held -= amounts[r] + overflow
       tally.peak = max(tally.peak, tally.held)
-      if overflow > 0 and first_loss is none { first_loss = p }
+      overflows.push(overflow)
+    }
+
+    if overflows.sum() > 0 {
+      if first_loss is none { first_loss = p }
+      losses.push(row_of("{p + 1} {times[p]} {times[p + 1]}") + overflows.map(lost => "{lost}"))
     }
   }
 
-  Probe { plan, tallies, first_loss }
+  Probe { plan, tallies, losses, first_loss }
 }
 
 // Sends what the table says. It has to list just the periods that can carry a block, in order.
@@ -145,6 +161,13 @@ pub fn Probe.replay_rows(self) -> List<Row> {
   }
 
   rows + [summed_row("(all)", @tallies, highest)]
+}
+
+// The table of losses that the report should have.
+pub fn Probe.loss_rows(self) -> List<Row> {
+  if @losses.is_empty() { return [] }
+  headings: List<Row> = [row_of("period start end") + @plan.recorders.map(each => each.name)]
+  headings + @losses
 }
 
 fn summed_row(name: Str, tallies: [Tally], per_mille: Int) -> Row {

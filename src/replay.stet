@@ -1,8 +1,8 @@
 // Plays a schedule through, and accounts for every block. It trusts neither planner.
 import ./fill { Fill }
 import ./rules {
-  capacity_of, fits_windows, is_possible, lost_by, peak_by, produced_by, sends_only_what_it_has,
-  sent_by, stored_after, total_lost_by,
+  capacity_of, fits_windows, is_possible, lost_by, lost_in, peak_by, produced_by,
+  sends_only_what_it_has, sent_by, stored_after, total_lost_by,
 }
 import ./timeline { Blocks, Schedule, Timeline }
 
@@ -14,6 +14,7 @@ pub data Account {
   lost: Int,
   peak: Blocks,               // The most that it ever held.
   periods_before_loss: Size,  // This is all of them if it lost nothing.
+  losses: List<Int>,          // What it lost in each period.
 }
 
 pub type Violation = wrong_shape | beyond_window | not_recorded
@@ -83,6 +84,8 @@ pub spec fn describes(
     and account.lost == lost_by(timeline, schedule, r, n)
     and account.peak == peak_by(timeline, schedule, r, n)
     and lost_by(timeline, schedule, r, account.periods_before_loss) == 0
+    and account.losses.size == n
+    and every p, blocks in account.losses { blocks == lost_in(timeline, schedule, r, p) }
 }
 
 fn check_windows(timeline: Timeline, schedule: Schedule) {
@@ -113,6 +116,7 @@ fn replay_recorder(timeline: Timeline, schedule: Schedule, r: Size) -> Account {
     lost: 0,
     peak: start,
     periods_before_loss: 0,
+    losses: [],
   }
 
   for p, period in timeline.periods {
@@ -128,6 +132,7 @@ fn replay_recorder(timeline: Timeline, schedule: Schedule, r: Size) -> Account {
     account.sent += sent
     account.stored = min(left, recorder.capacity)
     account.lost += left - account.stored
+    account.losses.push(left - account.stored)
     account.peak = max(account.peak, account.stored)
     if account.lost == 0 { account.periods_before_loss = p + 1 }
   }

@@ -5,8 +5,24 @@ fn two_periods() -> Timeline { timeline_of([5, 5], [(2, [8, 0]), (9, [0, 4])]) }
 
 test "each block is sent, stored or lost" {
   expect replay(two_periods(), Schedule { sent: [[2, 0], [4, 3]] }) == [
-    Account { produced: 8, sent: 6, stored: 1, lost: 1, peak: 5, periods_before_loss: 0 },
-    Account { produced: 4, sent: 3, stored: 1, lost: 0, peak: 1, periods_before_loss: 2 },
+    Account {
+      produced: 8,
+      sent: 6,
+      stored: 1,
+      lost: 1,
+      peak: 5,
+      periods_before_loss: 0,
+      losses: [1, 0],
+    },
+    Account {
+      produced: 4,
+      sent: 3,
+      stored: 1,
+      lost: 0,
+      peak: 1,
+      periods_before_loss: 2,
+      losses: [0, 0],
+    },
   ]
 }
 

@@ -8,12 +8,18 @@ import ./timeline { Blocks, Period, Schedule, Timeline }
 
 pub fn render(timeline: Timeline, comparison: Comparison) -> Text {
   Comparison { old_accounts, new_plan } = comparison
-  [
+  var sections: List<Text> = [
     "{verdict(timeline, new_plan.first_loss)}\n",
     "Blocks to transmit\n{transmissions_table(timeline, new_plan.schedule)}",
     "Replay of the new plan\n{accounts_table(timeline, new_plan.accounts)}",
     "Replay of the old plan (fullest first)\n{accounts_table(timeline, old_accounts)}",
-  ].join("\n")
+  ]
+
+  if total_lost(new_plan.accounts) > 0 {
+    sections.push("Blocks that the new plan loses\n{losses_table(timeline, new_plan.accounts)}")
+  }
+
+  sections.join("\n")
 }
 
 fn verdict(timeline: Timeline, first_loss: Size?) -> Text {
@@ -59,6 +65,18 @@ fn accounts_table(timeline: Timeline, accounts: [Account]) -> Text {
   ])
 
   unicode.format_table(rows, [:left, :right, :right, :right, :right, :right])
+}
+
+fn losses_table(timeline: Timeline, accounts: [Account]) -> Text {
+  headings: List<Text> = ["period", "start", "end"]
+  var rows: List<List<Text>> = [headings + timeline.recorders.map(recorder => recorder.name)]
+  for p, period in timeline.periods {
+    if accounts.all(account => account.losses[p] == 0) { continue }
+    cells: List<Text> = ["{p + 1}", "{period.start}", "{period.end}"]
+    rows.push(cells + accounts.map(account => "{account.losses[p]}"))
+  }
+
+  unicode.format_table(rows, List.filled(rows[0].size, unicode.Align.right))
 }
 
 // The rest of this file says what the table of amounts holds, for its claim. None of it is run.

@@ -54,6 +54,10 @@ pub spec fn lost_by(timeline: Timeline, schedule: Schedule, r: Int, n: Int) -> I
   lost_by(timeline, schedule, r, n - 1) + max(overflow, 0)
 }
 
+pub spec fn lost_in(timeline: Timeline, schedule: Schedule, r: Int, p: Int) -> Int {
+  lost_by(timeline, schedule, r, p + 1) - lost_by(timeline, schedule, r, p)
+}
+
 pub spec fn total_lost_by(timeline: Timeline, schedule: Schedule, n: Int) -> Int {
   range_list(0, timeline.recorders.size).sum(r => lost_by(timeline, schedule, r, n))
 }
