@@ -171,6 +171,7 @@ test "carrying out the printed amounts does just what the report says" (sample: 
 
   old_probe = follow_old_rule(plan)
   expect printed.old_replay == old_probe.replay_rows()
+  expect printed.priorities == probe.priority_rows(old_probe)
   expect probe.lost() <= old_probe.lost()
   if probe.first_loss is some(p) { expect old_probe.first_loss is some(old_p) and old_p <= p }
 }

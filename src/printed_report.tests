@@ -11,6 +11,7 @@ pub data PrintedReport {
   transmissions: List<Row>,
   new_replay: List<Row>,
   old_replay: List<Row>,
+  priorities: List<Row>,
   losses: List<Row>,
 }
 
@@ -21,6 +22,7 @@ pub fn read_report(output: Str) -> PrintedReport {
     transmissions: take_table(edit sections, "Blocks to transmit"),
     new_replay: take_table(edit sections, "Replay of the new plan"),
     old_replay: take_table(edit sections, "Replay of the old plan (fullest first)"),
+    priorities: take_table(edit sections, "By priority"),
     losses: take_table(edit sections, "Blocks that the new plan loses"),
   }
 
@@ -163,6 +165,34 @@ pub fn Probe.replay_rows(self) -> List<Row> {
   rows + [summed_row("(all)", @tallies, highest)]
 }
 
+// The table by priority that the report should have.
+pub fn Probe.priority_rows(self, old_probe: Probe) -> List<Row> {
+  priorities = Set.of(@plan.recorders.map(recorder => recorder.priority)).keys().sorted()
+  if priorities.size < 2 { return [] }
+
+  var rows: List<Row> = [row_of("priority produced new lost old lost new fill old fill")]
+  for priority in priorities {
+    (produced, lost, fill) = @summary_of(priority)
+    (_, old_lost, old_fill) = old_probe.summary_of(priority)
+    rows.push(row_of("{priority} {produced} {lost} {old_lost} {fill} {old_fill}"))
+  }
+
+  rows
+}
+
+// What a priority produced and lost, and its fill.
+fn Probe.summary_of(self, priority: Int) -> (Int, Int, Text) {
+  var produced = 0, lost = 0, per_mille = 0
+  for r, recorder in @plan.recorders {
+    if recorder.priority != priority { continue }
+    produced += @tallies[r].produced
+    lost += @tallies[r].lost
+    per_mille = max(per_mille, 1000 * @tallies[r].peak / recorder.capacity)
+  }
+
+  (produced, lost, percent(per_mille))
+}
+
 // The table of losses that the report should have.
 pub fn Probe.loss_rows(self) -> List<Row> {
   if @losses.is_empty() { return [] }
@@ -177,6 +207,8 @@ fn summed_row(name: Str, tallies: [Tally], per_mille: Int) -> Row {
     "{tallies.sum(tally => tally.sent)}",
     "{tallies.sum(tally => tally.held)}",
     "{tallies.sum(tally => tally.lost)}",
-    "{(F64(per_mille) / 10.0).to_fixed(1)}%",
+    percent(per_mille),
   ]
 }
+
+fn percent(per_mille: Int) -> Text { "{(F64(per_mille) / 10.0).to_fixed(1)}%" }

@@ -4,7 +4,7 @@ import ./rules {
   capacity_of, fits_windows, is_possible, lost_by, lost_in, peak_by, produced_by,
   sends_only_what_it_has, sent_by, stored_after, total_lost_by,
 }
-import ./timeline { Blocks, Schedule, Timeline }
+import ./timeline { Blocks, Priority, Schedule, Timeline }
 
 // What became of one recorder's blocks.
 pub data Account {
@@ -56,6 +56,17 @@ pub fn highest_fill(timeline: Timeline, accounts: [Account]) -> Fill {
   for r, account in accounts {
     peak = Fill { blocks: account.peak, capacity: timeline.recorders[r].capacity }
     if highest.is_below(peak) { highest = peak }
+  }
+
+  highest
+}
+
+// The highest level that any recorder of this priority reached.
+pub fn priority_fill(timeline: Timeline, accounts: [Account], priority: Priority) -> Fill {
+  var highest = fill.empty
+  for r, recorder in timeline.recorders {
+    peak = Fill { blocks: accounts[r].peak, capacity: recorder.capacity }
+    if recorder.priority == priority and highest.is_below(peak) { highest = peak }
   }
 
   highest

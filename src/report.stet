@@ -2,7 +2,7 @@
 import unicode
 import ./comparison { Comparison }
 import ./fill { Fill }
-import ./replay { Account, highest_fill, total_lost }
+import ./replay { Account, highest_fill, priority_fill, total_lost }
 import ./rules { downlink_in }
 import ./timeline { Blocks, Period, Schedule, Timeline }
 
@@ -14,6 +14,10 @@ pub fn render(timeline: Timeline, comparison: Comparison) -> Text {
     "Replay of the new plan\n{accounts_table(timeline, new_plan.accounts)}",
     "Replay of the old plan (fullest first)\n{accounts_table(timeline, old_accounts)}",
   ]
+
+  if timeline.priorities().size > 1 {
+    sections.push("By priority\n{priorities_table(timeline, new_plan.accounts, old_accounts)}")
+  }
 
   if total_lost(new_plan.accounts) > 0 {
     sections.push("Blocks that the new plan loses\n{losses_table(timeline, new_plan.accounts)}")
@@ -65,6 +69,26 @@ fn accounts_table(timeline: Timeline, accounts: [Account]) -> Text {
   ])
 
   unicode.format_table(rows, [:left, :right, :right, :right, :right, :right])
+}
+
+fn priorities_table(timeline: Timeline, new_accounts: [Account], old_accounts: [Account]) -> Text {
+  var rows: List<List<Text>> = [
+    ["priority", "produced", "new lost", "old lost", "new fill", "old fill"],
+  ]
+  positions = List.filled_by(timeline.recorders.size, r => r)
+  for priority in timeline.priorities() {
+    members = positions.filter(r => timeline.recorders[r].priority == priority)
+    rows.push([
+      "{priority}",
+      "{members.sum(r => new_accounts[r].produced)}",
+      "{members.sum(r => new_accounts[r].lost)}",
+      "{members.sum(r => old_accounts[r].lost)}",
+      priority_fill(timeline, new_accounts, priority).percent(),
+      priority_fill(timeline, old_accounts, priority).percent(),
+    ])
+  }
+
+  unicode.format_table(rows, List.filled(rows[0].size, unicode.Align.right))
 }
 
 fn losses_table(timeline: Timeline, accounts: [Account]) -> Text {

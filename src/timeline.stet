@@ -36,6 +36,16 @@ pub fn Timeline.capacities(self) -> List<Blocks> {
   @recorders.map(recorder => Blocks(recorder.capacity))
 }
 
+// The priorities that are in use, most important first.
+pub fn Timeline.priorities(self) -> List<Priority> {
+  var used = List<Priority>()
+  for priority in 1..=least_important {
+    if @recorders.any(recorder => recorder.priority == priority) { used.push(priority) }
+  }
+
+  used
+}
+
 // The timeline as far as the end of period p.
 pub fn Timeline.through(self, p: Size) -> Timeline {
   Timeline { recorders: @recorders, periods: @periods[..p + 1] }
