@@ -75,9 +75,8 @@ fn priorities_table(timeline: Timeline, new_accounts: [Account], old_accounts: [
   var rows: List<List<Text>> = [
     ["priority", "produced", "new lost", "old lost", "new fill", "old fill"],
   ]
-  positions = List.filled_by(timeline.recorders.size, r => r)
   for priority in timeline.priorities() {
-    members = positions.filter(r => timeline.recorders[r].priority == priority)
+    members = timeline.members(priority)
     rows.push([
       "{priority}",
       "{members.sum(r => new_accounts[r].produced)}",

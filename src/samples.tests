@@ -2,9 +2,17 @@
 import ./timeline { Blocks, Capacity, Period, Priority, Recorder, Timeline }
 
 // Empty recorders, and periods of one second, each given as its downlink and what it records.
-pub fn timeline_of(capacities: [Capacity], rows: [(Blocks, List<Blocks>)]) -> Timeline {
-  recorders =
-    List.filled_by(capacities.size, r => Recorder { name: "r{r}", capacity: capacities[r] })
+pub fn timeline_of(
+  capacities: [Capacity],
+  rows: [(Blocks, List<Blocks>)],
+  priorities: [Priority] = [],
+) -> Timeline {
+  recorders = List.filled_by(capacities.size, r => Recorder {
+    name: "r{r}",
+    capacity: capacities[r],
+    priority: priorities.get(r) else 5,
+  })
+
   periods = List.filled_by(rows.size, p => Period {
     start: u32(p),
     end: u32(p + 1),

@@ -46,6 +46,24 @@ pub fn Timeline.priorities(self) -> List<Priority> {
   used
 }
 
+// The positions of the recorders that have this priority.
+pub fn Timeline.members(self, priority: Priority) -> List<Int> {
+  List.filled_by(@recorders.size, r => Int(r)).filter(r => @recorders[r].priority == priority)
+}
+
+// The timeline if every recorder that's less important than `priority` stopped recording when
+// period `from` begins. With a priority of 0, they all do.
+pub fn Timeline.down_to(self, priority: Int, from: Size) -> Timeline {
+  var periods = @periods
+  for edit period in periods[from..] {
+    for r, recorder in @recorders {
+      if recorder.priority > priority { period.recorded[r] = 0 }
+    }
+  }
+
+  Timeline { recorders: @recorders, periods }
+}
+
 // The timeline as far as the end of period p.
 pub fn Timeline.through(self, p: Size) -> Timeline {
   Timeline { recorders: @recorders, periods: @periods[..p + 1] }
