@@ -5,18 +5,27 @@ import ./planner { Proposal }
 import ./replay { Account, are_accounts_of, highest_fill, replay, total_lost }
 import ./rules {
   all_lose, all_reach, has_lowest_fill, is_lossless, is_possible, loss_only_grows, lost_by, reaches,
-  stored_after, total_lost_by,
+  stored_after, survives, total_lost_by,
 }
 import ./timeline { Schedule, Timeline }
 
-// A schedule that no other beats. `first_loss` is the period in which loss can't be avoided.
-pub data BestPlan { schedule: Schedule, accounts: List<Account>, first_loss: Size? }
+// A schedule that no other beats.
+pub data BestPlan { schedule: Schedule, accounts: List<Account>, loss: LossPeriods? }
+
+pub data LossPeriods {
+  unavoidable: Size,  // The first that no schedule gets through without loss.
+  first: Size,        // The first in which this one loses.
+}
 
 pub spec fn is_best(plan: BestPlan, timeline: Timeline) -> Bool {
   end = timeline.periods.size
   lost = total_lost_by(timeline, plan.schedule, end)
-  is_verdict_true = if plan.first_loss is some(p) {
-    p < end and all_lose(timeline, 1, p + 1) and total_lost_by(timeline, plan.schedule, p) == 0
+  is_verdict_true = if plan.loss is some(loss) {
+    loss.first <= loss.unavoidable < end
+      and all_lose(timeline, 1, loss.unavoidable + 1)
+      and (any other: Schedule { survives(timeline, other, loss.unavoidable) })
+      and survives(timeline, plan.schedule, loss.first)
+      and (loss.first == loss.unavoidable or timeline.has_mixed_priorities())
   } else {
     lost == 0 and has_lowest_fill(timeline, plan.schedule)
   }
@@ -29,10 +38,10 @@ pub spec fn is_best(plan: BestPlan, timeline: Timeline) -> Bool {
 
 pub proof fn verdict_matches_accounts(plan: BestPlan, timeline: Timeline) {
   require is_best(plan, timeline)
-  claim (plan.first_loss is none) == (plan.accounts.sum(account => account.lost) == 0)
+  claim (plan.loss is none) == (plan.accounts.sum(account => account.lost) == 0)
 
-  if plan.first_loss is some(p) {
-    loss_only_grows(timeline, plan.schedule, p + 1, timeline.periods.size)
+  if plan.loss is some(loss) {
+    loss_only_grows(timeline, plan.schedule, loss.unavoidable + 1, timeline.periods.size)
   }
 }
 
@@ -47,20 +56,33 @@ pub fn verify(timeline: Timeline, proposal: Proposal) -> BestPlan? {
       if total_lost(accounts) > 0 { return none }
       highest = highest_fill(timeline, accounts)
       if not must_reach(timeline, highest, bottleneck) { return none }
-      BestPlan { schedule, accounts, first_loss: none }
+      BestPlan { schedule, accounts, loss: none }
     }
-    :least_loss(total, first) => {
-      first_loss = try Size.of(first.marked.size - 1)
+    :least_loss(total, first, survivor) => {
+      unavoidable = try Size.of(first.marked.size - 1)
       if not must_lose(timeline, total_lost(accounts), total) { return none }
       if not must_lose(timeline, 1, first) { return none }
-      if accounts.any(account => account.periods_before_loss < first_loss) { return none }
-      prove every r, account in accounts { lost_by(timeline, schedule, r, first_loss) == 0 } by {
-        loss_only_grows(timeline, schedule, first_loss, account.periods_before_loss)
-      }
+      if periods_survived(timeline, survivor) != unavoidable { return none }
 
-      BestPlan { schedule, accounts, first_loss }
+      first_loss = try periods_survived(timeline, schedule)
+      if first_loss > unavoidable { return none }
+      if first_loss < unavoidable and not timeline.has_mixed_priorities() { return none }
+      BestPlan { schedule, accounts, loss: LossPeriods { unavoidable, first: first_loss } }
     }
   }
+}
+
+// How many periods the schedule gets through without loss, or none if it can't be carried out.
+fn periods_survived(timeline: Timeline, schedule: Schedule) -> Size? {
+  claim if result is some(n) { survives(timeline, schedule, n) }
+
+  accounts = replay(timeline, schedule) catch _ { return none }
+  n = try accounts.map(account => account.periods_before_loss).min()
+  prove every r, account in accounts { lost_by(timeline, schedule, r, n) == 0 } by {
+    loss_only_grows(timeline, schedule, n, account.periods_before_loss)
+  }
+
+  n
 }
 
 // Whether the bottleneck shows that every schedule has lost this many blocks by the time it ends.

@@ -2,20 +2,29 @@
 //
 // The solver crosses the whole network once for each length of path that it needs, and a block may
 // wait for thousands of periods. So from an empty flow, its time is quadratic in the plan's length.
-// A poor draft would only make it slow, since it reroutes whatever it has to.
+//
+// No schedule strands fewer blocks than the draft, which is far quicker than the solver. So the
+// planner's searches use it alone wherever they need no minimum cut.
 import ./timeline { Blocks, Schedule, Timeline }
+
+// `stranded` counts the blocks that the schedule has no room for.
+pub data Draft { schedule: Schedule, stranded: Int }
 
 // Always sends from the recorder that would be the first to go over its limit. A block that would
 // never be in the way stays stored.
-pub fn soonest_overflow_first(timeline: Timeline, limits: [Blocks]) -> Schedule {
+pub fn soonest_overflow_first(timeline: Timeline, limits: [Blocks]) -> Draft {
   var forecasts = List.filled_by(limits.size, r => Forecast(timeline, r, limits[r]))
-  var schedule = Schedule { sent: [] }
+  var schedule = Schedule { sent: [] }, stranded = 0
   for p, period in timeline.periods {
     schedule.sent.push(share_period(edit forecasts, p, period.downlink))
-    for edit forecast in forecasts { forecast.remove(forecast.overflow_in(p)) }
+    for edit forecast in forecasts {
+      overflow = forecast.overflow_in(p)
+      if overflow > 0 { forecast.remove(overflow) }
+      stranded += overflow
+    }
   }
 
-  schedule
+  Draft { schedule, stranded }
 }
 
 // Returns what each recorder sends in period p.

@@ -1,6 +1,7 @@
 // The best that can be done on a small timeline, found by trying every schedule. It shares no code
 // with the planner or the replay.
 import ./samples { Sample }
+import ./timeline { Schedule, Timeline }
 
 pub data Best {
   lost: Int,
@@ -37,6 +38,72 @@ pub fn best_possible(sample: ShortSample) -> Best {
   (lost, highest_fill) =
     reached.values().min_by(score => score) else panic("sending nothing is possible")
   Best { lost, highest_fill, first_loss }
+}
+
+// Where a schedule has got to. The losses and fills are by priority, most important first.
+data Progress { levels: List<Int>, lost: [Int; 9], periods_before_loss: Int, fills: [Int; 9] }
+
+// The ticket's aims, in order, so that a lower rank is a better schedule. A schedule that loses
+// fills a recorder, so the highest fill only tells apart those that don't.
+pub type Rank = (List<Int>, Int, Int, List<Int>)
+
+fn Progress.rank(self) -> Rank {
+  (copy @lost[..], -@periods_before_loss, @fills.max() else 0, copy @fills[..])
+}
+
+pub fn rank_of(timeline: Timeline, schedule: Schedule) -> Rank {
+  var progress = Progress(timeline)
+  for p, period in timeline.periods {
+    left = List.filled_by(period.recorded.size, r => {
+      progress.levels[r] + period.recorded[r] - schedule.sent[p][r]
+    })
+
+    progress = progress.holding(timeline, left)
+  }
+
+  progress.rank()
+}
+
+// The best of the schedules that leave no capacity unused while a recorder holds a block.
+pub fn best_rank(timeline: Timeline) -> Rank {
+  var reached = Set.of([Progress(timeline)])
+  for period in timeline.periods {
+    var next = Set<Progress>()
+    for progress in reached {
+      backlog = List.filled_by(period.recorded.size, r => progress.levels[r] + period.recorded[r])
+      unsent = max(backlog.sum() - period.downlink, 0)
+      for left in ways_to_send(backlog, period.downlink) {
+        if left.sum() == unsent { next.add(progress.holding(timeline, left)) }
+      }
+    }
+
+    reached = next
+  }
+
+  reached.map(progress => progress.rank()).sorted()[0]
+}
+
+fn Progress.new(timeline: Timeline) -> Progress {
+  before = Progress { levels: [], lost: [0; 9], periods_before_loss: -1, fills: [0; 9] }
+  before.holding(timeline, timeline.recorders.map(recorder => Int(recorder.stored)))
+}
+
+// Every capacity up to 12 divides this, so fills are exact.
+const whole_fill = 27_720
+
+// Ends a period with this much left to store.
+fn Progress.holding(self, timeline: Timeline, left: [Int]) -> Progress {
+  var next = Progress { ..self, levels: [] }
+  for r, recorder in timeline.recorders {
+    at = recorder.priority - 1
+    level = min(left[r], recorder.capacity)
+    next.levels.push(level)
+    next.lost[at] += left[r] - level
+    next.fills[at] = max(next.fills[at], level * whole_fill / recorder.capacity)
+  }
+
+  if next.lost.sum() == 0 { next.periods_before_loss += 1 }
+  next
 }
 
 // What may be left of the backlog after one period.

@@ -59,5 +59,5 @@ fn main() -> u8 {
   }
 
   proof best_plan.verdict_matches_accounts(plans.new_plan, timeline)
-  if plans.new_plan.first_loss is none { 0 } else { exit_unavoidable_loss }
+  if plans.new_plan.loss is none { 0 } else { exit_unavoidable_loss }
 }

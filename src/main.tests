@@ -1,5 +1,5 @@
 import system { FakeDisk, FakeEnv, FakeLog, FakeStdout }
-import ./printed_report { follow_old_rule, follow_table, read_report }
+import ./printed_report { follow_old_rule, follow_table, read_report, unavoidable_loss }
 import ./sample_plans { SamplePlan, plain_periods, to_json }
 
 const flyby: Str = embed "../examples/flyby.json"
@@ -143,6 +143,160 @@ test "every period that loses is listed, even without priorities" {
     """
 }
 
+test "the health recorder is saved at the camera's cost" {
+  plan = """
+    \{
+      "block_bits": 8,
+      "recorders": [
+        \{"name": "camera", "capacity": 100, "stored": 90},
+        \{"name": "health", "capacity": 20, "stored": 10, "priority": 1}
+      ],
+      "observations": [
+        \{"recorder": "camera", "start": 30, "end": 40, "rate": 32},
+        \{"recorder": "health", "start": 30, "end": 40, "rate": 16}
+      ],
+      "windows": [\{"start": 0, "end": 30, "rate": 8}]
+    }
+    """
+
+  expect run_on(plan) == 1
+  expect Stdout.out == """
+    Loss cannot be avoided in period 2, from 30 s to 40 s.
+
+    Blocks to transmit
+    period  start  end  capacity  camera  health
+         1      0   30        30      20      10
+
+    Replay of the new plan
+    recorder  produced  sent  stored  lost  highest fill
+    camera         130    20     100    10        100.0%
+    health          30    10      20     0        100.0%
+    (all)          160    30     120    10        100.0%
+
+    Replay of the old plan (fullest first)
+    recorder  produced  sent  stored  lost  highest fill
+    camera         130    30     100     0        100.0%
+    health          30     0      20    10        100.0%
+    (all)          160    30     120    10        100.0%
+
+    By priority
+    priority  produced  new lost  old lost  new fill  old fill
+           1        30         0        10    100.0%    100.0%
+           5       130        10         0    100.0%    100.0%
+
+    Blocks that the new plan loses
+    period  start  end  camera  health
+         2     30   40      10       0
+
+    """
+}
+
+test "a second line says when the new plan loses sooner than it has to" {
+  plan = """
+    \{
+      "block_bits": 8,
+      "recorders": [
+        \{"name": "camera", "capacity": 20, "stored": 20, "priority": 9},
+        \{"name": "radar", "capacity": 20, "stored": 20, "priority": 2}
+      ],
+      "observations": [
+        \{"recorder": "camera", "start": 10, "end": 20, "rate": 8},
+        \{"recorder": "radar", "start": 20, "end": 30, "rate": 8}
+      ],
+      "windows": [\{"start": 0, "end": 10, "rate": 8}]
+    }
+    """
+
+  expect run_on(plan) == 1
+  expect Stdout.out == """
+    Loss cannot be avoided in period 3, from 20 s to 30 s.
+    To save more important data, the new plan first loses in period 2, from 10 s to 20 s.
+
+    Blocks to transmit
+    period  start  end  capacity  camera  radar
+         1      0   10        10       0     10
+
+    Replay of the new plan
+    recorder  produced  sent  stored  lost  highest fill
+    camera          30     0      20    10        100.0%
+    radar           30    10      20     0        100.0%
+    (all)           60    10      40    10        100.0%
+
+    Replay of the old plan (fullest first)
+    recorder  produced  sent  stored  lost  highest fill
+    camera          30     5      20     5        100.0%
+    radar           30     5      20     5        100.0%
+    (all)           60    10      40    10        100.0%
+
+    By priority
+    priority  produced  new lost  old lost  new fill  old fill
+           2        30         0         5    100.0%    100.0%
+           9        30        10         5    100.0%    100.0%
+
+    Blocks that the new plan loses
+    period  start  end  camera  radar
+         2     10   20      10      0
+
+    """
+}
+
+test "what the important recorders leave of a window puts off the first loss" {
+  plan = """
+    \{
+      "block_bits": 8,
+      "recorders": [
+        \{"name": "camera", "capacity": 20, "stored": 20, "priority": 7},
+        \{"name": "radar", "capacity": 20, "stored": 20, "priority": 7},
+        \{"name": "mag", "capacity": 10, "stored": 10},
+        \{"name": "health", "capacity": 10, "stored": 10, "priority": 1}
+      ],
+      "observations": [
+        \{"recorder": "camera", "start": 20, "end": 26, "rate": 8},
+        \{"recorder": "radar", "start": 30, "end": 38, "rate": 8},
+        \{"recorder": "mag", "start": 40, "end": 43, "rate": 8},
+        \{"recorder": "health", "start": 40, "end": 44, "rate": 8}
+      ],
+      "windows": [\{"start": 0, "end": 13, "rate": 8}]
+    }
+    """
+
+  expect run_on(plan) == 1
+  expect Stdout.out == """
+    Loss cannot be avoided in period 5, from 30 s to 38 s.
+
+    Blocks to transmit
+    period  start  end  capacity  camera  radar  mag  health
+         1      0   13        13       6      0    3       4
+
+    Replay of the new plan
+    recorder  produced  sent  stored  lost  highest fill
+    camera          26     6      20     0        100.0%
+    radar           28     0      20     8        100.0%
+    mag             13     3      10     0        100.0%
+    health          14     4      10     0        100.0%
+    (all)           81    13      60     8        100.0%
+
+    Replay of the old plan (fullest first)
+    recorder  produced  sent  stored  lost  highest fill
+    camera          26     5      20     1        100.0%
+    radar           28     4      20     4        100.0%
+    mag             13     2      10     1        100.0%
+    health          14     2      10     2        100.0%
+    (all)           81    13      60     8        100.0%
+
+    By priority
+    priority  produced  new lost  old lost  new fill  old fill
+           1        14         0         2    100.0%    100.0%
+           5        13         0         1    100.0%    100.0%
+           7        54         8         5    100.0%    100.0%
+
+    Blocks that the new plan loses
+    period  start  end  camera  radar  mag  health
+         5     30   38       0      8    0       0
+
+    """
+}
+
 test "a mistake in the plan is reported, and nothing is printed" {
   expect run_on(flyby.replace(`"start": 3000`, `"start": 1500`)) == 2
   expect Stdout.out == "" and Log.lines == ["downlink: two windows overlap at 1500 s"]
@@ -173,7 +327,7 @@ test "carrying out the printed amounts does just what the report says" (sample: 
   expect printed.old_replay == old_probe.replay_rows()
   expect printed.priorities == probe.priority_rows(old_probe)
   expect probe.lost() <= old_probe.lost()
-  if probe.first_loss is some(p) { expect old_probe.first_loss is some(old_p) and old_p <= p }
+  if unavoidable_loss(plan) is some(p) { expect old_probe.first_loss is some(old_p) and old_p <= p }
 }
 
 // The next two tests are examples of NOTES.md's rules about parts of a block.

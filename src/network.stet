@@ -5,30 +5,25 @@
 //   source --recorded--> (stage, recorder) --limit--> (next stage, recorder) ... --limit--> sink
 //                               |
 //                               +--> the stage's transmitter --downlink--> sink
-//                               +--> dropped --allowance--> sink
 import graph
 import ./bottleneck { Bottleneck }
 import ./draft { soonest_overflow_first }
 import ./timeline { Blocks, Schedule, Timeline, max_blocks }
 
 // `stranded` counts the blocks that found no way through. If there are any, `bottleneck` is a
-// minimum cut, and without an allowance that's its excess.
+// minimum cut, and that's its excess.
 pub data Routing { schedule: Schedule, stranded: Int, bottleneck: Bottleneck }
 
-// Lets some blocks be dropped without counting as stranded, but none before `from_period`.
-pub data Allowance { blocks: Blocks, from_period: Size }
-
 // Sends or stores as many blocks as possible, if recorder r may hold `limits[r]` after each period.
-pub fn route(timeline: Timeline, limits: [Blocks], allowance: Allowance? = none) -> Routing {
+pub fn route(timeline: Timeline, limits: [Blocks]) -> Routing {
   require limits.size == timeline.recorders.size
 
-  layout = Layout(timeline, allowance)
-  drafted = soonest_overflow_first(timeline, limits)
+  layout = Layout(timeline)
+  drafted = soonest_overflow_first(timeline, limits).schedule
   var edges = Edges {}, supply = 0, send_edges = List<List<Size>>()
   var held = List.filled(layout.width, 0)
   for stage, (from, to) in layout.stages {
     periods = timeline.periods[from..to]
-    may_drop = allowance is some(allowed) and from >= allowed.from_period
     sent = drafted.sent[from]
     var row = List<Size>()
     for r, recorder in timeline.recorders {
@@ -44,14 +39,11 @@ pub fn route(timeline: Timeline, limits: [Blocks], allowance: Allowance? = none)
       _ = edges.add(source, node, arriving, flow: admitted)
       _ = edges.add(node, next, limits[r], flow: held[r])
       row.push(edges.add(node, layout.transmitter(stage), max_blocks, flow: sent[r]))
-      if may_drop { _ = edges.add(node, dropped, max_blocks) }
     }
 
     _ = edges.add(layout.transmitter(stage), sink, periods[0].downlink, flow: sent.sum())
     send_edges.push(row)
   }
-
-  if allowance is some(allowed) { _ = edges.add(dropped, sink, allowed.blocks) }
 
   flow = edges.max_flow(layout.node_count())
   var schedule = Schedule { sent: [] }, bottleneck = Bottleneck { marked: [] }
@@ -68,22 +60,17 @@ pub fn route(timeline: Timeline, limits: [Blocks], allowance: Allowance? = none)
 
 const source = 0
 const sink = 1
-const dropped = 2
-const fixed_nodes = 3
+const fixed_nodes = 2
 
 // Numbers the other nodes. Each stage is a range of periods, and has a node for each recorder and
 // then one for its transmitter.
 type Layout { width: Size, stages: List<(Size, Size)> }
 
-fn Layout.new(timeline: Timeline, allowance: Allowance?) -> Layout {
+fn Layout.new(timeline: Timeline) -> Layout {
   var stages = List<(Size, Size)>()
   for p, period in timeline.periods {
     continues_gap = p > 0 and period.downlink == 0 and timeline.periods[p - 1].downlink == 0
-    if continues_gap and allowance?.from_period != p {
-      stages[stages.size - 1].1 = p + 1
-    } else {
-      stages.push((p, p + 1))
-    }
+    if continues_gap { stages[stages.size - 1].1 = p + 1 } else { stages.push((p, p + 1)) }
   }
 
   Layout { width: timeline.recorders.size, stages }

@@ -1,8 +1,11 @@
 // The new plan, which looks ahead across all the windows.
+import ./allowance { least_allowances }
 import ./bottleneck { Bottleneck }
+import ./draft { soonest_overflow_first }
 import ./fill { Fill }
-import ./network { Allowance, route }
+import ./network { route }
 import ./timeline { Recorder, Schedule, Timeline }
+import ./triage { kept_blocks }
 
 // A schedule, and the evidence that no other is better.
 pub data Proposal { schedule: Schedule, evidence: Evidence }
@@ -10,8 +13,9 @@ pub data Proposal { schedule: Schedule, evidence: Evidence }
 pub type Evidence =
   // Nothing is lost, and any lower level would leave this bottleneck with an excess.
   | lowest_fill(Bottleneck)
-  // The excess of `total` is what's lost. `first` ends with the first period that must lose.
-  | least_loss(total: Bottleneck, first: Bottleneck)
+  // The excess of `total` is what's lost. `first` ends with the first period that must lose, and
+  // `survivor` gets that far without loss.
+  | least_loss(total: Bottleneck, first: Bottleneck, survivor: Schedule)
 
 pub fn propose(timeline: Timeline) -> Proposal {
   var proposal = minimize_fill(timeline) else minimize_loss(timeline)
@@ -36,19 +40,26 @@ fn minimize_fill(timeline: Timeline) -> Proposal? {
   }
 }
 
-// Finds a schedule that loses as few blocks as possible, and none before it has to.
+// Finds a schedule in which each priority in turn loses as few blocks as it can, and whose first
+// loss is then as late as it can be.
 fn minimize_loss(timeline: Timeline) -> Proposal {
   capacities = timeline.capacities()
-  whole = route(timeline, capacities)
-  first_loss =
-    least_where(timeline.periods.size - 1, p => route(timeline.through(p), capacities).stranded > 0)
-  first = route(timeline.through(first_loss), capacities)
+  allowances = least_allowances(timeline)
+  unavoidable = least_where(timeline.periods.size - 1, p => {
+    soonest_overflow_first(timeline.through(p), capacities).stranded > 0
+  })
 
-  // The schedule in `whole` loses just as few, but it may start losing them sooner.
-  allowance = Allowance { blocks: whole.stranded, from_period: first_loss }
+  first_loss = least_where(unavoidable, p => {
+    allowances.any(allowance => not allowance.is_enough(timeline, capacities, p + 1))
+  })
+
   Proposal {
-    schedule: route(timeline, capacities, allowance).schedule,
-    evidence: :least_loss(total: whole.bottleneck, first: first.bottleneck),
+    schedule: route(kept_blocks(timeline, capacities, first_loss), capacities).schedule,
+    evidence: :least_loss(
+      total: route(timeline, capacities).bottleneck,
+      first: route(timeline.through(unavoidable), capacities).bottleneck,
+      survivor: soonest_overflow_first(timeline, capacities).schedule,
+    ),
   }
 }
 

@@ -1,7 +1,7 @@
-import ./exhaustive { ShortSample, best_possible }
+import ./exhaustive { ShortSample, best_possible, best_rank, rank_of }
 import ./legacy { Legacy }
 import ./replay { highest_fill, replay, total_lost }
-import ./samples { Sample, timeline_of }
+import ./samples { Sample, crowded_timeline, timeline_of }
 
 test "a window is shared so that the later peaks are level" {
   timeline = timeline_of([100, 200], [(60, [50, 50]), (0, [0, 80])])
@@ -11,7 +11,7 @@ test "a window is shared so that the later peaks are level" {
 test "loss is unavoidable only once two recorders have both needed the same window" {
   timeline = timeline_of([4, 4], [(3, [4, 4]), (0, [2, 0]), (0, [0, 2]), (9, [0, 0])])
   proposal = propose(timeline)
-  expect proposal.evidence is :least_loss(_, first) and first.marked.size == 3
+  expect proposal.evidence is :least_loss(_, first, _) and first.marked.size == 3
   expect proposal.schedule.sent[0] == [2, 1]
 }
 
@@ -26,13 +26,29 @@ test "no schedule loses less, loses later or has a lower highest fill" (sample: 
 
   match evidence {
     :lowest_fill(_) => expect best.first_loss is none
-    :least_loss(_, first) => {
+    :least_loss(_, first, _) => {
       p = first.marked.size - 1
       before = Timeline { ..timeline, periods: timeline.periods[..p] }
       expect best.first_loss == p
-      expect total_lost(replay(before, Schedule { sent: schedule.sent[..p] })) == 0
+      if timeline.priorities().size == 1 {
+        expect total_lost(replay(before, Schedule { sent: schedule.sent[..p] })) == 0
+      }
     }
   }
+}
+
+fn expect_best_rank(timeline: Timeline) {
+  rank = rank_of(timeline, propose(timeline).schedule)
+  best = best_rank(timeline)
+  expect (rank.0, rank.1, rank.2) == (best.0, best.1, best.2)
+}
+
+test "no schedule is better by the aims, taken in order" (sample: ShortSample) {
+  expect_best_rank(sample.timeline())
+}
+
+test "nor is any when the recorders have to compete" {
+  expect_best_rank(crowded_timeline(each(0..1000), width: 4, length: 5))
 }
 
 test "a window is only idle once every recorder is empty" (sample: Sample) {

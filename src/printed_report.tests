@@ -1,7 +1,7 @@
 // Reads a report as an operator would, and carries out its amounts on the plan as it was written.
 // It shares no code with the program's volumes, replay or report.
 import ./plan { Plan }
-import ./sample_plans { blocks_carried, blocks_recorded, cuts }
+import ./sample_plans { blocks_carried, blocks_recorded, cuts, plain_periods }
 
 // A line of a table, cut at its spaces.
 pub type Row = List<Text>
@@ -145,11 +145,39 @@ fn turn_of(plan: Plan, backlog: [Int], r: Size, n: Int) -> i128 {
 
 pub fn Probe.lost(self) -> Int { @tallies.sum(tally => tally.lost) }
 
-// The first line that the report should have.
+// The lines that the report should begin with.
 pub fn Probe.verdict(self) -> Text {
-  p = @first_loss else return "The new plan loses nothing."
+  first = @first_loss else return "The new plan loses nothing."
+  p = unavoidable_loss(@plan) else panic("a plan without loss exists")
   times = cuts(@plan)
-  "Loss cannot be avoided in period {p + 1}, from {times[p]} s to {times[p + 1]} s."
+  line = "Loss cannot be avoided in period {p + 1}, from {times[p]} s to {times[p + 1]} s."
+  if first == p { return line }
+
+  expect first < p
+  expect @plan.recorders.any(recorder => recorder.priority != @plan.recorders[0].priority)
+  sooner = "period {first + 1}, from {times[first]} s to {times[first + 1]} s"
+  "{line}\nTo save more important data, the new plan first loses in {sooner}."
+}
+
+// The first period that no plan gets through. It ends a run of periods that can't carry what the
+// recorders gain in it and have no room for.
+pub fn unavoidable_loss(plan: Plan) -> Int? {
+  periods = try plain_periods(plan)
+  for last in 0..periods.size {
+    var gained = List.filled(plan.recorders.size, 0), carried = 0
+    for p in reverse 0..last + 1 {
+      carried += periods[p].downlink
+      var needed = 0
+      for r, recorder in plan.recorders {
+        gained[r] += periods[p].recorded[r] + if p == 0 { recorder.stored } else { 0 }
+        needed += max(gained[r] - recorder.capacity, 0)
+      }
+
+      if needed > carried { return last }
+    }
+  }
+
+  none
 }
 
 // The replay's table that the report should have.

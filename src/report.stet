@@ -1,5 +1,6 @@
 // The text that the command prints.
 import unicode
+import ./best_plan { LossPeriods }
 import ./comparison { Comparison }
 import ./fill { Fill }
 import ./replay { Account, highest_fill, priority_fill, total_lost }
@@ -9,13 +10,13 @@ import ./timeline { Blocks, Period, Schedule, Timeline }
 pub fn render(timeline: Timeline, comparison: Comparison) -> Text {
   Comparison { old_accounts, new_plan } = comparison
   var sections: List<Text> = [
-    "{verdict(timeline, new_plan.first_loss)}\n",
+    "{verdict(timeline, new_plan.loss)}\n",
     "Blocks to transmit\n{transmissions_table(timeline, new_plan.schedule)}",
     "Replay of the new plan\n{accounts_table(timeline, new_plan.accounts)}",
     "Replay of the old plan (fullest first)\n{accounts_table(timeline, old_accounts)}",
   ]
 
-  if timeline.priorities().size > 1 {
+  if timeline.has_mixed_priorities() {
     sections.push("By priority\n{priorities_table(timeline, new_plan.accounts, old_accounts)}")
   }
 
@@ -26,10 +27,16 @@ pub fn render(timeline: Timeline, comparison: Comparison) -> Text {
   sections.join("\n")
 }
 
-fn verdict(timeline: Timeline, first_loss: Size?) -> Text {
-  p = first_loss else return "The new plan loses nothing."
+fn verdict(timeline: Timeline, loss: LossPeriods?) -> Text {
+  LossPeriods { unavoidable, first } = loss else return "The new plan loses nothing."
+  line = "Loss cannot be avoided in {period_name(timeline, unavoidable)}."
+  if first == unavoidable { return line }
+  "{line}\nTo save more important data, the new plan first loses in {period_name(timeline, first)}."
+}
+
+fn period_name(timeline: Timeline, p: Size) -> Text {
   period = timeline.periods[p]
-  "Loss cannot be avoided in period {p + 1}, from {period.start} s to {period.end} s."
+  "period {p + 1}, from {period.start} s to {period.end} s"
 }
 
 fn transmissions_table(timeline: Timeline, schedule: Schedule) -> Text {

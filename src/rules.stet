@@ -88,6 +88,11 @@ pub spec fn is_possible(timeline: Timeline, schedule: Schedule) -> Bool {
     and every r in 0..timeline.recorders.size { sends_only_what_it_has(timeline, schedule, r) }
 }
 
+// Whether the schedule is possible, and gets through n periods without loss.
+pub spec fn survives(timeline: Timeline, schedule: Schedule, n: Int) -> Bool {
+  is_possible(timeline, schedule) and total_lost_by(timeline, schedule, n) == 0
+}
+
 // Whether every possible schedule has lost at least this many blocks after n periods.
 pub spec fn all_lose(timeline: Timeline, blocks: Int, n: Int) -> Bool {
   every other: Schedule {

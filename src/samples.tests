@@ -1,4 +1,5 @@
 // Timelines for the other tests.
+import random
 import ./timeline { Blocks, Capacity, Period, Priority, Recorder, Timeline }
 
 // Empty recorders, and periods of one second, each given as its downlink and what it records.
@@ -18,6 +19,28 @@ pub fn timeline_of(
     end: u32(p + 1),
     downlink: rows[p].0,
     recorded: rows[p].1,
+  })
+
+  Timeline { recorders, periods }
+}
+
+// Recorders that are close to overflowing, and a link that's about fast enough for them, so that
+// the aims often pull different ways.
+pub fn crowded_timeline(seed: Int, width: Size, length: Size) -> Timeline {
+  var rng = random.new(u64(seed))
+  priority_count = 2 + rng.below(8)
+  room = 2 + rng.below(8)
+  recorders = List.filled_by(width, r => {
+    stored = 1 + rng.below(4)
+    priority = 1 + rng.below(priority_count)
+    Recorder { name: "r{r}", capacity: stored + rng.below(room), stored, priority }
+  })
+
+  periods = List.filled_by(length, p => Period {
+    start: u32(p),
+    end: u32(p + 1),
+    downlink: if p == 0 or rng.below(2) == 0 { rng.below(2 * width) } else { 0 },
+    recorded: List.filled_by(width, _ => Blocks(max(rng.below(10) - 6, 0))),
   })
 
   Timeline { recorders, periods }

@@ -46,6 +46,10 @@ pub fn Timeline.priorities(self) -> List<Priority> {
   used
 }
 
+pub fn Timeline.has_mixed_priorities(self) -> Bool {
+  @recorders.any(recorder => recorder.priority != @recorders[0].priority)
+}
+
 // The positions of the recorders that have this priority.
 pub fn Timeline.members(self, priority: Priority) -> List<Int> {
   List.filled_by(@recorders.size, r => Int(r)).filter(r => @recorders[r].priority == priority)

@@ -9,7 +9,7 @@ pub fn kept_blocks(timeline: Timeline, limits: [Blocks], first_loss: Size) -> Ti
   var kept = timeline
   for priority in timeline.priorities() {
     part = kept.down_to(priority, first_loss)
-    var schedule = soonest_overflow_first(part, limits)
+    var schedule = soonest_overflow_first(part, limits).schedule
     give_way(edit schedule, part, limits, priority, first_loss)
     for p, lost in overflows(part, schedule, limits) {
       for r in timeline.members(priority) { kept.periods[p].recorded[r] -= lost[r] }

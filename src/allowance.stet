@@ -1,0 +1,28 @@
+// The least loss by priority, as limits that the later aims have to respect.
+import ./draft { soonest_overflow_first }
+import ./timeline { Blocks, Timeline, least_important }
+
+// The priorities from 1 to `down_to` may lose this many blocks between them.
+pub data Allowance { down_to: Int, blocks: Int }
+
+// What each run of priorities would lose if it had the link to itself. If one loses no more than
+// the run before it, it stands for both.
+//
+// The sets of blocks that can be kept form a matroid. So if each allowance is enough, then one
+// schedule keeps to them all at once, and each can be tried by itself, with an ordinary flow.
+pub fn least_allowances(timeline: Timeline) -> List<Allowance> {
+  var allowances = List<Allowance>(), blocks = 0
+  for priority in timeline.priorities() {
+    lost = soonest_overflow_first(timeline.down_to(priority, 0), timeline.capacities()).stranded
+    if lost > blocks { allowances.push(Allowance { down_to: priority - 1, blocks }) }
+    blocks = lost
+  }
+
+  allowances + [Allowance { down_to: least_important, blocks }]
+}
+
+// Whether it covers the loss under these limits, if the other priorities also need whatever saves
+// them from losing before period `first_loss`.
+pub fn Allowance.is_enough(self, timeline: Timeline, limits: [Blocks], first_loss: Size) -> Bool {
+  soonest_overflow_first(timeline.down_to(@down_to, first_loss), limits).stranded <= @blocks
+}
