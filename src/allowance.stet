@@ -1,12 +1,14 @@
 // The least loss by priority, as limits that the later aims have to respect.
+import ./bottleneck { Bottleneck }
 import ./draft { soonest_overflow_first }
+import ./network { route }
 import ./timeline { Blocks, Timeline, least_important }
 
 // The priorities from 1 to `down_to` may lose this many blocks between them.
 pub data Allowance { down_to: Int, blocks: Int }
 
-// What each run of priorities would lose if it had the link to itself. If one loses no more than
-// the run before it, it stands for both.
+// What the more important priorities would lose if they had the link to themselves. One allowance
+// stops just short of each priority that has to lose blocks, and the last covers them all.
 //
 // The sets of blocks that can be kept form a matroid. So if each allowance is enough, then one
 // schedule keeps to them all at once, and each can be tried by itself, with an ordinary flow.
@@ -25,4 +27,21 @@ pub fn least_allowances(timeline: Timeline) -> List<Allowance> {
 // them from losing before period `first_loss`.
 pub fn Allowance.is_enough(self, timeline: Timeline, limits: [Blocks], first_loss: Size) -> Bool {
   soonest_overflow_first(timeline.down_to(@down_to, first_loss), limits).stranded <= @blocks
+}
+
+// A bottleneck whose excess is that loss. It marks the other priorities only before `first_loss`.
+pub fn Allowance.bottleneck(
+  self,
+  timeline: Timeline,
+  limits: [Blocks],
+  first_loss: Size,
+) -> Bottleneck {
+  var bottleneck = route(timeline.down_to(@down_to, first_loss), limits).bottleneck
+  for edit marks in bottleneck.marked[first_loss..] {
+    for r, recorder in timeline.recorders {
+      if recorder.priority > @down_to { marks[r] = false }
+    }
+  }
+
+  bottleneck
 }

@@ -1,4 +1,4 @@
-import ./timeline { Blocks, Capacity, Recorder }
+import ./timeline { Blocks, Capacity, Priority, Recorder }
 
 // A fill level, as an exact fraction, so that recorders of different sizes can be compared.
 pub data Fill { blocks: Blocks, capacity: Capacity } where blocks <= capacity
@@ -18,9 +18,27 @@ pub spec fn Fill.is_at_most(self, blocks: Int, capacity: Int) -> Bool {
   @blocks * capacity <= blocks * @capacity
 }
 
+// The highest level among the recorders of one priority, if recorder r holds `held[r]`.
+pub fn highest_of(priority: Priority, recorders: [Recorder], held: [Blocks]) -> Fill {
+  var highest = empty
+  for r, recorder in recorders {
+    level = Fill { blocks: held[r], capacity: recorder.capacity }
+    if recorder.priority == priority and highest.is_below(level) { highest = level }
+  }
+
+  highest
+}
+
 // The most that each recorder can hold without going above this level.
 pub fn Fill.limits(self, recorders: [Recorder]) -> List<Blocks> {
   recorders.map(recorder => Blocks(i128(@blocks) * recorder.capacity / @capacity))
+}
+
+// Makes this level the limit for the recorders of one priority.
+pub fn Fill.apply_to(self, priority: Priority, recorders: [Recorder], edit limits: List<Blocks>) {
+  for r, limit in @limits(recorders) {
+    if recorders[r].priority == priority { limits[r] = limit }
+  }
 }
 
 // The most that each recorder can hold without reaching this level.

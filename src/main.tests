@@ -297,6 +297,108 @@ test "what the important recorders leave of a window puts off the first loss" {
     """
 }
 
+test "without loss, the highest fill comes first, and then the most important" {
+  plan = """
+    \{
+      "block_bits": 8,
+      "recorders": [
+        \{"name": "camera", "capacity": 100, "stored": 50, "priority": 9},
+        \{"name": "radar", "capacity": 50, "stored": 20},
+        \{"name": "health", "capacity": 40, "stored": 20, "priority": 1}
+      ],
+      "observations": [
+        \{"recorder": "camera", "start": 40, "end": 50, "rate": 64},
+        \{"recorder": "radar", "start": 40, "end": 50, "rate": 24},
+        \{"recorder": "health", "start": 40, "end": 50, "rate": 8}
+      ],
+      "windows": [\{"start": 0, "end": 33, "rate": 16}]
+    }
+    """
+
+  expect run_on(plan) == 0
+  expect Stdout.out == """
+    The new plan loses nothing.
+
+    Blocks to transmit
+    period  start  end  capacity  camera  radar  health
+         1      0   33        66      50     10       6
+
+    Replay of the new plan
+    recorder  produced  sent  stored  lost  highest fill
+    camera         130    50      80     0         80.0%
+    radar           50    10      40     0         80.0%
+    health          30     6      24     0         60.0%
+    (all)          210    66     144     0         80.0%
+
+    Replay of the old plan (fullest first)
+    recorder  produced  sent  stored  lost  highest fill
+    camera         130    37      93     0         93.0%
+    radar           50    14      36     0         72.0%
+    health          30    15      15     0         50.0%
+    (all)          210    66     144     0         93.0%
+
+    By priority
+    priority  produced  new lost  old lost  new fill  old fill
+           1        30         0         0     60.0%     50.0%
+           5        50         0         0     80.0%     72.0%
+           9       130         0         0     80.0%     93.0%
+
+    """
+}
+
+test "with loss, the other priorities' fills are still lowered in order" {
+  plan = """
+    \{
+      "block_bits": 8,
+      "recorders": [
+        \{"name": "camera", "capacity": 10, "priority": 1},
+        \{"name": "radar", "capacity": 40, "stored": 20, "priority": 3},
+        \{"name": "mag", "capacity": 40, "stored": 20, "priority": 2}
+      ],
+      "observations": [
+        \{"recorder": "camera", "start": 30, "end": 45, "rate": 8},
+        \{"recorder": "radar", "start": 30, "end": 45, "rate": 8},
+        \{"recorder": "mag", "start": 30, "end": 45, "rate": 8}
+      ],
+      "windows": [\{"start": 0, "end": 20, "rate": 8}]
+    }
+    """
+
+  expect run_on(plan) == 1
+  expect Stdout.out == """
+    Loss cannot be avoided in period 3, from 30 s to 45 s.
+
+    Blocks to transmit
+    period  start  end  capacity  camera  radar  mag
+         1      0   20        20       0      5   15
+
+    Replay of the new plan
+    recorder  produced  sent  stored  lost  highest fill
+    camera          15     0      10     5        100.0%
+    radar           35     5      30     0         75.0%
+    mag             35    15      20     0         50.0%
+    (all)           85    20      60     5        100.0%
+
+    Replay of the old plan (fullest first)
+    recorder  produced  sent  stored  lost  highest fill
+    camera          15     0      10     5        100.0%
+    radar           35    10      25     0         62.5%
+    mag             35    10      25     0         62.5%
+    (all)           85    20      60     5        100.0%
+
+    By priority
+    priority  produced  new lost  old lost  new fill  old fill
+           1        15         5         5    100.0%    100.0%
+           2        35         0         0     50.0%     62.5%
+           3        35         0         0     75.0%     62.5%
+
+    Blocks that the new plan loses
+    period  start  end  camera  radar  mag
+         3     30   45       5      0    0
+
+    """
+}
+
 test "a mistake in the plan is reported, and nothing is printed" {
   expect run_on(flyby.replace(`"start": 3000`, `"start": 1500`)) == 2
   expect Stdout.out == "" and Log.lines == ["downlink: two windows overlap at 1500 s"]

@@ -1,10 +1,11 @@
 // The new plan, which looks ahead across all the windows.
-import ./allowance { least_allowances }
+import ./allowance { Allowance, least_allowances }
 import ./bottleneck { Bottleneck }
 import ./draft { soonest_overflow_first }
 import ./fill { Fill }
 import ./network { route }
-import ./timeline { Recorder, Schedule, Timeline }
+import ./replay { highest_fill, replay }
+import ./timeline { Blocks, Recorder, Schedule, Timeline, least_important }
 import ./triage { kept_blocks }
 
 // A schedule, and the evidence that no other is better.
@@ -18,7 +19,11 @@ pub type Evidence =
   | least_loss(total: Bottleneck, first: Bottleneck, survivor: Schedule)
 
 pub fn propose(timeline: Timeline) -> Proposal {
-  var proposal = minimize_fill(timeline) else minimize_loss(timeline)
+  var proposal = match minimize_fill(timeline) {
+    some(lossless) => favor_important_recorders(timeline, lossless)
+    none => minimize_loss(timeline)
+  }
+
   use_spare_downlink(timeline, edit proposal.schedule)
   proposal
 }
@@ -30,18 +35,32 @@ pub fn propose(timeline: Timeline) -> Proposal {
 fn minimize_fill(timeline: Timeline) -> Proposal? {
   var level = fill.empty, bottleneck = Bottleneck { marked: [] }
   loop {
-    routing = route(timeline, level.limits(timeline.recorders))
+    limits = level.limits(timeline.recorders)
+    routing = route(timeline, limits)
     if routing.stranded == 0 {
       return Proposal { schedule: routing.schedule, evidence: :lowest_fill(bottleneck) }
     }
 
     bottleneck = routing.bottleneck
-    level = try lowest_level_to_clear(timeline, bottleneck)
+    level = try lowest_level_to_clear(timeline, bottleneck, limits, timeline.positions())
   }
 }
 
-// Finds a schedule in which each priority in turn loses as few blocks as it can, and whose first
-// loss is then as late as it can be.
+// Lowers each priority's fill in turn, in a schedule that loses nothing.
+fn favor_important_recorders(timeline: Timeline, take lossless: Proposal) -> Proposal {
+  if not timeline.has_mixed_priorities() { return lossless }
+
+  // This is above the flow's level if a recorder starts out fuller than that.
+  accounts = replay(timeline, lossless.schedule) catch _ { panic("a flow can be carried out") }
+  highest = highest_fill(timeline, accounts)
+
+  nothing = Allowance { down_to: least_important, blocks: 0 }
+  limits = lowest_limits(timeline, highest, [nothing], timeline.periods.size)
+  Proposal { ..lossless, schedule: route(timeline, limits).schedule }
+}
+
+// Finds a schedule in which each priority in turn loses as few blocks as it can. Then its first
+// loss is as late as it can be, and then each priority's fill is as low.
 fn minimize_loss(timeline: Timeline) -> Proposal {
   capacities = timeline.capacities()
   allowances = least_allowances(timeline)
@@ -53,8 +72,9 @@ fn minimize_loss(timeline: Timeline) -> Proposal {
     allowances.any(allowance => not allowance.is_enough(timeline, capacities, p + 1))
   })
 
+  limits = lowest_limits(timeline, fill.full, allowances, first_loss)
   Proposal {
-    schedule: route(kept_blocks(timeline, capacities, first_loss), capacities).schedule,
+    schedule: route(kept_blocks(timeline, limits, first_loss), limits).schedule,
     evidence: :least_loss(
       total: route(timeline, capacities).bottleneck,
       first: route(timeline.through(unavoidable), capacities).bottleneck,
@@ -63,12 +83,42 @@ fn minimize_loss(timeline: Timeline) -> Proposal {
   }
 }
 
+// What each recorder may hold, once each priority in turn has come down from the ceiling to the
+// lowest level at which the allowances are enough.
+fn lowest_limits(
+  timeline: Timeline,
+  ceiling: Fill,
+  allowances: [Allowance],
+  first_loss: Size,
+) -> List<Blocks> {
+  recorders = timeline.recorders
+  var limits = ceiling.limits(recorders)
+  for priority in timeline.priorities() {
+    // A priority that loses blocks is full, whatever the schedule.
+    if allowances.any(allowance => allowance.down_to + 1 == priority) { continue }
+
+    members = timeline.members(priority)
+    var level = fill.highest_of(priority, recorders, recorders.map(recorder => recorder.stored))
+    for allowance in reverse allowances {
+      loop {
+        level.apply_to(priority, recorders, edit limits)
+        if allowance.is_enough(timeline, limits, first_loss) { break }
+        bottleneck = allowance.bottleneck(timeline, limits, first_loss)
+        level = lowest_level_to_clear(timeline, bottleneck, limits, members, allowance.blocks)
+          else panic("the allowance was enough at the ceiling")
+      }
+    }
+  }
+
+  limits
+}
+
 // A flow is as content to store a block as to send it, so it may leave a window idle. This gives
 // that time to the fullest recorders. No level is ever higher for it, so the schedule is still
 // best.
 fn use_spare_downlink(timeline: Timeline, edit schedule: Schedule) {
   recorders = timeline.recorders
-  positions = List.filled_by(recorders.size, r => r)
+  positions = timeline.positions()
   var levels = recorders.map(recorder => Int(recorder.stored))
   for p, period in timeline.periods {
     edit sent = schedule.sent[p]
@@ -90,11 +140,21 @@ fn use_spare_downlink(timeline: Timeline, edit schedule: Schedule) {
   }
 }
 
+// The lowest level for the recorders in `members` that leaves an excess of at most `allowed`, while
+// the others keep their limits.
+//
 // A limit only changes at a whole number of some recorder's blocks, so only those levels are tried.
-fn lowest_level_to_clear(timeline: Timeline, bottleneck: Bottleneck) -> Fill? {
-  recorders = timeline.recorders
-  unsent = bottleneck.excess(timeline, fill.empty.limits(recorders))
-  stretches = List.filled_by(recorders.size, r => bottleneck.stretch_count(r))
+fn lowest_level_to_clear(
+  timeline: Timeline,
+  bottleneck: Bottleneck,
+  limits: [Blocks],
+  members: [Int],
+  allowed: Int = 0,
+) -> Fill? {
+  recorders = members.map(r => timeline.recorders[r])
+  stretches = members.map(r => bottleneck.stretch_count(r))
+  var unsent = bottleneck.excess(timeline, limits) - allowed
+  for at, r in members { unsent += stretches[at] * limits[r] }
   if room_at(fill.full, recorders, stretches) < unsent { return none }
 
   var lowest = fill.full

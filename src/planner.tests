@@ -15,6 +15,18 @@ test "loss is unavoidable only once two recorders have both needed the same wind
   expect proposal.schedule.sent[0] == [2, 1]
 }
 
+test "a recorder that starts out fullest leaves the others room to favor the important one" {
+  var timeline = timeline_of([10, 10, 10], [(15, [0, 6, 6]), (0, [0, 2, 2])], [9, 5, 1])
+  timeline.recorders[0].stored = 9
+  expect propose(timeline).schedule.sent[0] == [3, 6, 6]
+}
+
+test "fills that are printed alike are still told apart" {
+  rows: List<(Blocks, List<Blocks>)> = [(3, [0, 1_000_000, 1_000_000]), (0, [each(9, 11), 0, 0])]
+  timeline = timeline_of([10, 4_000_000_000, 4_000_000_001], rows, [1, 3, 2])
+  expect propose(timeline).schedule.sent[0] == [0, 0, 3]
+}
+
 test "no schedule loses less, loses later or has a lower highest fill" (sample: ShortSample) {
   timeline = sample.timeline()
   best = best_possible(sample)
@@ -38,9 +50,7 @@ test "no schedule loses less, loses later or has a lower highest fill" (sample: 
 }
 
 fn expect_best_rank(timeline: Timeline) {
-  rank = rank_of(timeline, propose(timeline).schedule)
-  best = best_rank(timeline)
-  expect (rank.0, rank.1, rank.2) == (best.0, best.1, best.2)
+  expect rank_of(timeline, propose(timeline).schedule) == best_rank(timeline)
 }
 
 test "no schedule is better by the aims, taken in order" (sample: ShortSample) {

@@ -63,13 +63,7 @@ pub fn highest_fill(timeline: Timeline, accounts: [Account]) -> Fill {
 
 // The highest level that any recorder of this priority reached.
 pub fn priority_fill(timeline: Timeline, accounts: [Account], priority: Priority) -> Fill {
-  var highest = fill.empty
-  for r, recorder in timeline.recorders {
-    peak = Fill { blocks: accounts[r].peak, capacity: recorder.capacity }
-    if recorder.priority == priority and highest.is_below(peak) { highest = peak }
-  }
-
-  highest
+  fill.highest_of(priority, timeline.recorders, accounts.map(account => account.peak))
 }
 
 pub fn total_lost(accounts: [Account]) -> Int { accounts.sum(account => account.lost) }

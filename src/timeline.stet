@@ -50,9 +50,11 @@ pub fn Timeline.has_mixed_priorities(self) -> Bool {
   @recorders.any(recorder => recorder.priority != @recorders[0].priority)
 }
 
+pub fn Timeline.positions(self) -> List<Int> { List.filled_by(@recorders.size, r => Int(r)) }
+
 // The positions of the recorders that have this priority.
 pub fn Timeline.members(self, priority: Priority) -> List<Int> {
-  List.filled_by(@recorders.size, r => Int(r)).filter(r => @recorders[r].priority == priority)
+  @positions().filter(r => @recorders[r].priority == priority)
 }
 
 // The timeline if every recorder that's less important than `priority` stopped recording when
