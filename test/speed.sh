@@ -5,11 +5,13 @@
 set -eu
 max_seconds=10
 
-# Usage: generate RECORDERS DAYS HOURS LOAD CAPACITY
+# Usage: generate RECORDERS DAYS HOURS LOAD CAPACITY [PRIORITIES]
 # Each day has an observation for each recorder, and two windows of HOURS. The observations produce
 # about LOAD percent of what the windows carry. After the last window, 500,000 more blocks arrive.
+# PRIORITIES has a digit for each recorder.
 generate() {
-  awk -v recorders="$1" -v days="$2" -v hours="$3" -v percent="$4" -v capacity="$5" '
+  awk -v recorders="$1" -v days="$2" -v hours="$3" -v percent="$4" -v capacity="$5" \
+    -v priorities="${6-}" '
     function below(n) { seed = (seed * 16807) % 2147483647; return seed % n }
     function span(start, seconds, rate) {
       return sprintf("\"start\": %d, \"end\": %d, \"rate\": %d", start, start + seconds, rate)
@@ -18,7 +20,8 @@ generate() {
       seed = 1
       printf "{\"block_bits\": 8000, \"recorders\": ["
       for (r = 0; r < recorders; r++) {
-        printf "%s{\"name\": \"r%d\", \"capacity\": %d}", r ? "," : "", r, capacity + below(capacity)
+        printf "%s{\"name\": \"r%d\", \"capacity\": %d", r ? "," : "", r, capacity + below(capacity)
+        printf "%s}", priorities ? ", \"priority\": " substr(priorities, r + 1, 1) : ""
       }
       printf "], \"observations\": ["
       for (i = 0; i < days * recorders; i++) {
@@ -36,7 +39,7 @@ generate() {
     }'
 }
 
-# Usage: try CODE RECORDERS DAYS HOURS LOAD CAPACITY
+# Usage: try CODE RECORDERS DAYS HOURS LOAD CAPACITY [PRIORITIES]
 try() {
   expected=$1
   shift
@@ -60,5 +63,14 @@ for size in "1 10000" "4 2000" "12 365" "60 16"; do
       try 0 $size $hours $load 500000000
       try 1 $size $hours $load 200000
     done
+  done
+done
+
+# A year with all nine priorities takes up to about 3 s.
+max_seconds=15
+for hours in 1 12; do
+  for load in 70 100 150; do
+    try 0 12 365 $hours $load 500000000 123456789123
+    try 1 12 365 $hours $load 200000 987654321987
   done
 done

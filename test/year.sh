@@ -5,8 +5,9 @@ set -eu
 
 # Prints a plan for recorders of about this capacity, and saves its count of blocks in "produced".
 # It also lists the recorders, observations and windows in "parts", and their times in "times".
+# The second argument has a digit for each recorder's priority, or is empty.
 generate() {
-  awk -v capacity="$1" '
+  awk -v capacity="$1" -v priorities="$2" '
     function below(n) { seed = (seed * 16807) % 2147483647; return seed % n }
     function list_span(kind, from, to, bits, owner) {
       print kind, from, to, bits, owner > "parts"
@@ -17,7 +18,8 @@ generate() {
       printf "{\"block_bits\": 96, \"recorders\": ["
       for (r = 0; r < 12; r++) {
         blocks = capacity + below(capacity)
-        printf "%s{\"name\": \"r%d\", \"capacity\": %d}", r ? "," : "", r, blocks
+        printf "%s{\"name\": \"r%d\", \"capacity\": %d", r ? "," : "", r, blocks
+        printf "%s}", priorities ? ", \"priority\": " substr(priorities, r + 1, 1) : ""
         print "recorder", r, blocks > "parts"
       }
       printf "], \"observations\": ["
@@ -43,13 +45,14 @@ generate() {
 check_report() {
   awk -v produced="$(cat produced)" '
     function expect(holds, what) { if (!holds) { print what ": " $0; failed = 1 } }
-    /^ *[0-9]/ {
+    /^[A-Z]/ { title = $0 }
+    title == "Blocks to transmit" && /^ *[0-9]/ {
       in_period = 0
       for (i = 5; i <= NF; i++) in_period += $i
       expect(in_period <= $4, "beyond the window")
       transmitted += in_period
     }
-    /%$/ { expect($2 == $3 + $4 + $5, "not counted exactly once") }
+    title ~ /^Replay/ && /%$/ { expect($2 == $3 + $4 + $5, "not counted exactly once") }
     /^\(all\)/ {
       expect($2 == produced, "not what the plan produces")
       plans++; sent[plans] = $3; lost[plans] = $5
@@ -82,7 +85,16 @@ replay_report() {
     }
     FILENAME != "report" { next }
     /^Loss cannot be avoided in period/ { named = $7 + 0 }
-    /^ *[0-9]/ {
+    /^To save more important data/ {
+      expect($13 + 0 < named, "not sooner: " $0)
+      named = $13 + 0
+    }
+    /^[A-Z]/ { title = $0 }
+    title == "Blocks that the new plan loses" && /^ *[0-9]/ {
+      expect($2 == cut[$1] && $3 == cut[$1 + 1], "not a period: " $0)
+      for (r = 0; r < 12; r++) listed_loss[$1, r] = $(4 + r)
+    }
+    title == "Blocks to transmit" && /^ *[0-9]/ {
       expect($2 == cut[$1] && $3 == cut[$1 + 1] && $4 == downlink[$1], "not a period: " $0)
       for (r = 0; r < 12; r++) amount[$1, r] = $(5 + r)
     }
@@ -93,8 +105,10 @@ replay_report() {
         for (r = 0; r < 12; r++) {
           spare -= amount[p, r]; sent[r] += amount[p, r]; held[r] += recorded[p, r] - amount[p, r]
           expect(held[r] >= 0, "r" r " sends more than it has in period " p)
-          if (held[r] <= capacity[r]) continue
-          lost[r] += held[r] - capacity[r]; held[r] = capacity[r]
+          overflow = held[r] > capacity[r] ? held[r] - capacity[r] : 0
+          expect(listed_loss[p, r] == overflow, "r" r " really loses " overflow " in period " p)
+          if (!overflow) continue
+          lost[r] += overflow; held[r] = capacity[r]
           if (!first_loss) first_loss = p
         }
         expect(spare >= 0, "period " p " sends more than it can carry")
@@ -108,9 +122,9 @@ replay_report() {
     }' cuts parts report
 }
 
-# Usage: try CAPACITY CODE
+# Usage: try CAPACITY CODE [PRIORITIES]
 try() {
-  generate "$1" > plan.json
+  generate "$1" "${3-}" > plan.json
   code=0
   "$PROGRAM" plan.json > report || code=$?
   [ "$code" = "$2" ] || { echo "capacity $1: expected exit code $2, but got $code"; exit 1; }
@@ -120,3 +134,6 @@ try() {
 
 try 50000000 0
 try 5000000 1
+try 50000000 0 314159265878
+try 5000000 1 314159265878
+grep -q '^To save more important data' report
