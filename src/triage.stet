@@ -29,7 +29,8 @@ fn give_way(
   priority: Priority,
   first_loss: Size,
 ) {
-  // What each recorder sends beyond what it must, if it's to lose nothing too soon.
+  // What each recorder sends beyond what it must, if it's to lose nothing too soon. These are its
+  // last blocks, so going backward uses them up.
   var optional = List.filled_by(limits.size, r => {
     early = timeline.periods[..first_loss].sum(period => period.recorded[r])
     schedule.sent.sum(row => row[r]) - max(timeline.recorders[r].stored + early - limits[r], 0)
@@ -41,9 +42,10 @@ fn give_way(
   for p, lost in reverse losses {
     owed += lost.sum() - members.sum(r => lost[r])
     for r in members {
-      canceled = min(owed, min(schedule.sent[p][r], optional[r]))
+      cancelable = min(schedule.sent[p][r], optional[r])
+      optional[r] -= cancelable
+      canceled = min(owed, cancelable)
       schedule.sent[p][r] -= canceled
-      optional[r] -= canceled
       owed -= canceled
     }
   }

@@ -12,6 +12,17 @@ test "a block that's needed later displaces a less important one, but not one th
   expect kept.periods.map(period => period.recorded) == [[1, 1, 1], [1, 0, 0], [0, 0, 0], [0, 0, 1]]
 }
 
+test "what a recorder sends later doesn't make its early blocks optional" {
+  rows: List<(Blocks, List<Blocks>)> = [
+    (2, [1, 1, 1]),
+    (0, [1, 0, 0]),
+    (0, [0, 1, 1]),
+    (1, [1, 0, 0]),
+  ]
+  kept = kept_blocks(timeline_of([1, 1, 1], rows, [9, 9, 1]), [1, 1, 1], 2)
+  expect kept.periods.map(period => period.recorded) == [[1, 1, 1], [1, 0, 0], [0, 0, 1], [1, 0, 0]]
+}
+
 fn recorded_in_all(timeline: Timeline) -> Int {
   timeline.periods.sum(period => period.recorded.sum())
 }
