@@ -2,7 +2,7 @@
 import ./bottleneck { Bottleneck }
 import ./draft { soonest_overflow_first }
 import ./network { route }
-import ./timeline { Blocks, Timeline, least_important }
+import ./timeline { Blocks, Priority, Timeline, least_important }
 
 // The priorities from 1 to `down_to` may lose this many blocks between them.
 pub data Allowance { down_to: Int, blocks: Int }
@@ -23,6 +23,10 @@ pub fn least_allowances(timeline: Timeline) -> List<Allowance> {
   allowances + [Allowance { down_to: least_important, blocks }]
 }
 
+pub fn losing_priorities(allowances: [Allowance]) -> List<Priority> {
+  allowances.filter_map(allowance => Priority.of(allowance.down_to + 1))
+}
+
 // Whether it covers the loss under these limits, if the other priorities also need whatever saves
 // them from losing before period `first_loss`.
 pub fn Allowance.is_enough(self, timeline: Timeline, limits: [Blocks], first_loss: Size) -> Bool {
@@ -30,16 +34,16 @@ pub fn Allowance.is_enough(self, timeline: Timeline, limits: [Blocks], first_los
 }
 
 // A bottleneck whose excess is that loss. It marks the other priorities only before `first_loss`.
-pub fn Allowance.bottleneck(
-  self,
+pub fn bottleneck_down_to(
   timeline: Timeline,
+  priority: Int,
   limits: [Blocks],
   first_loss: Size,
 ) -> Bottleneck {
-  var bottleneck = route(timeline.down_to(@down_to, first_loss), limits).bottleneck
+  var bottleneck = route(timeline.down_to(priority, first_loss), limits).bottleneck
   for edit marks in bottleneck.marked[first_loss..] {
     for r, recorder in timeline.recorders {
-      if recorder.priority > @down_to { marks[r] = false }
+      if recorder.priority > priority { marks[r] = false }
     }
   }
 

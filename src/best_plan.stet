@@ -1,7 +1,9 @@
 // Checks the planner's evidence, so that nothing else has to trust the planner or the flow solver.
+import ./aims { least_sums_meet_first_aim, rivals_lose_by, saves_important_blocks }
 import ./bottleneck { Bottleneck, excess_is_lost, keeps_within }
 import ./fill { Fill }
 import ./planner { Proposal }
+import ./priority_checks { has_least_losses, rules_out_rivals }
 import ./replay { Account, are_accounts_of, highest_fill, replay, total_lost }
 import ./rules {
   all_lose, all_reach, has_lowest_fill, is_lossless, is_possible, loss_only_grows, lost_by, reaches,
@@ -25,6 +27,7 @@ pub spec fn is_best(plan: BestPlan, timeline: Timeline) -> Bool {
       and all_lose(timeline, 1, loss.unavoidable + 1)
       and (any other: Schedule { survives(timeline, other, loss.unavoidable) })
       and survives(timeline, plan.schedule, loss.first)
+      and rivals_lose_by(timeline, plan.schedule, loss.first)
       and (loss.first == loss.unavoidable or timeline.has_mixed_priorities())
   } else {
     lost == 0 and has_lowest_fill(timeline, plan.schedule)
@@ -33,6 +36,7 @@ pub spec fn is_best(plan: BestPlan, timeline: Timeline) -> Bool {
   is_possible(timeline, plan.schedule)
     and are_accounts_of(plan.accounts, timeline, plan.schedule)
     and all_lose(timeline, lost, end)
+    and saves_important_blocks(timeline, plan.schedule)
     and is_verdict_true
 }
 
@@ -51,6 +55,9 @@ pub fn verify(timeline: Timeline, proposal: Proposal) -> BestPlan? {
 
   schedule = proposal.schedule
   accounts = replay(timeline, schedule) catch _ { return none }
+  if not has_least_losses(timeline, schedule, accounts, proposal.reasons) { return none }
+  proof least_sums_meet_first_aim(timeline, schedule)
+
   match proposal.evidence {
     :lowest_fill(bottleneck) => {
       if total_lost(accounts) > 0 { return none }
@@ -58,15 +65,25 @@ pub fn verify(timeline: Timeline, proposal: Proposal) -> BestPlan? {
       if not must_reach(timeline, highest, bottleneck) { return none }
       BestPlan { schedule, accounts, loss: none }
     }
-    :least_loss(total, first, survivor) => {
+    :least_loss(first, survivor, no_later) => {
       unavoidable = try Size.of(first.marked.size - 1)
-      if not must_lose(timeline, total_lost(accounts), total) { return none }
       if not must_lose(timeline, 1, first) { return none }
       if periods_survived(timeline, survivor) != unavoidable { return none }
 
       first_loss = try periods_survived(timeline, schedule)
       if first_loss > unavoidable { return none }
       if first_loss < unavoidable and not timeline.has_mixed_priorities() { return none }
+      if not rules_out_rivals(
+        timeline,
+        schedule,
+        accounts,
+        first_loss + 1,
+        timeline.capacities(),
+        no_later,
+      ) {
+        return none
+      }
+
       BestPlan { schedule, accounts, loss: LossPeriods { unavoidable, first: first_loss } }
     }
   }

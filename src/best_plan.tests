@@ -1,6 +1,6 @@
 import ./planner { propose }
-import ./samples { Sample, timeline_of }
-import ./timeline { Blocks, Capacity, max_blocks }
+import ./samples { Sample, crowded_timeline, timeline_of }
+import ./timeline { Blocks, Capacity, Priority, max_blocks }
 
 // Checks another schedule against the planner's evidence.
 fn accepts(timeline: Timeline, sent: List<List<Blocks>>) -> Bool {
@@ -21,6 +21,25 @@ test "a schedule that loses too much, or too soon, is refused" {
   expect not accepts(timeline, [[1, 2], [0, 0], [0, 0]])
 }
 
+test "a schedule that loses the wrong blocks, or sooner than their priorities need, is refused" {
+  rows: List<(Blocks, List<Blocks>)> = [
+    (2, [2, 2, 2]),
+    (0, [1, 0, 0]),
+    (0, [0, 1, 0]),
+    (0, [0, 0, 1]),
+  ]
+  timeline = timeline_of([2, 2, 2], rows, [9, 9, 1])
+  idle = List.filled(3, List.filled(3, Blocks(0)))
+  expect accepts(timeline, [[1, 0, 1]] + idle)
+  expect not accepts(timeline, [[1, 1, 0]] + idle)
+  expect not accepts(timeline, [[0, 1, 1]] + idle)
+}
+
+test "the planner's evidence is accepted when many priorities compete" {
+  timeline = crowded_timeline(each(0..300), width: each(5, 12), length: 30)
+  expect verify(timeline, propose(timeline)) is not none
+}
+
 test "the planner's evidence is accepted for small numbers" (sample: Sample) {
   expect verify(sample.timeline(), propose(sample.timeline())) is not none
 }
@@ -34,6 +53,7 @@ type LargeWidth = Int where 1 <= it <= 16
 test "the planner's evidence is accepted for large numbers" (
   width: LargeWidth,
   capacities: [Capacity; 16],
+  priorities: [Priority; 16]?,
   periods: LargePeriods,
 ) {
   var rows = List<(Blocks, List<Blocks>)>()
@@ -41,7 +61,7 @@ test "the planner's evidence is accepted for large numbers" (
     rows.push((downlink * 3, recorded[..width].map(blocks => Blocks(blocks * 3 / width))))
   }
 
-  timeline = timeline_of(capacities[..width], rows)
+  timeline = timeline_of(capacities[..width], rows, priorities else [5; 16])
   expect verify(timeline, propose(timeline)) is not none
 }
 

@@ -1,6 +1,8 @@
 // The reason that no schedule can do better, in a form that can be checked without the flow solver.
+import ./aims { counted_loss, lost_down_to, priority_of }
 import ./rules {
-  downlink_in, is_possible, lost_by, recorded_in, stored_after, stored_at_start, total_lost_by,
+  downlink_in, is_possible, loss_only_grows, lost_by, recorded_in, stored_after, stored_at_start,
+  survives, total_lost_by,
 }
 import ./timeline { Blocks, Schedule, Timeline }
 
@@ -22,6 +24,20 @@ pub fn Bottleneck.stretch_count(self, r: Int) -> Int {
   }
 
   count
+}
+
+// The least important priority that's marked in period `from` or later, or 0 if none is.
+pub fn Bottleneck.last_priority(self, timeline: Timeline, from: Size) -> Int {
+  claim 0 <= result <= 9, @narrows_to(timeline, result, from)
+
+  var last = 0
+  for r, recorder in timeline.recorders {
+    if recorder.priority > last and any p in from..@marked.size { @has(r, p) } {
+      last = recorder.priority
+    }
+  }
+
+  last
 }
 
 // How many of the stretches' blocks can be neither sent nor stored, if recorder r may hold
@@ -85,18 +101,27 @@ spec fn Bottleneck.gain(self, timeline: Timeline, limits: [Blocks], p: Int, coun
     + if @covers(r, p) { recorded_in(timeline, r, p) - storable } else { 0 }
 }
 
-// What the first `count` recorders have lost after n periods, or hold in an unfinished stretch.
+// What the first `count` recorders hold in an unfinished stretch after n periods, or have lost if
+// their priority is from 1 to `last`.
 spec fn Bottleneck.trapped(
   self,
   timeline: Timeline,
   schedule: Schedule,
+  last: Int,
   n: Int,
   count: Int,
 ) -> Int {
   if count <= 0 { return 0 }
   r = count - 1
   held = if @covers(r, n) { stored_after(timeline, schedule, r, n) } else { 0 }
-  @trapped(timeline, schedule, n, r) + lost_by(timeline, schedule, r, n) + held
+  @trapped(timeline, schedule, last, n, r) + counted_loss(timeline, schedule, last, r, n) + held
+}
+
+// Whether it marks only the priorities from 1 to `last`, from period `from` on.
+pub spec fn Bottleneck.narrows_to(self, timeline: Timeline, last: Int, from: Int) -> Bool {
+  every r in 0..timeline.recorders.size {
+    priority_of(timeline, r) <= last or every p in from..@marked.size { not @covers(r, p) }
+  }
 }
 
 // Whether the schedule is possible, and recorder r never holds more than `limits[r]`.
@@ -119,7 +144,29 @@ pub proof fn excess_is_lost(
   claim bottleneck.excess_by(timeline, limits, bottleneck.marked.size)
     <= total_lost_by(timeline, schedule, bottleneck.marked.size)
 
-  excess_is_trapped(bottleneck, timeline, schedule, limits, bottleneck.marked.size)
+  excess_is_trapped(bottleneck, timeline, schedule, limits, 9, 0, bottleneck.marked.size)
+}
+
+// If it loses nothing while the bottleneck marks any others, the priorities from 1 to `last` lose
+// all of the excess.
+pub proof fn excess_is_lost_down_to(
+  bottleneck: Bottleneck,
+  timeline: Timeline,
+  schedule: Schedule,
+  limits: [Blocks],
+  last: Int,
+  from: Int,
+) {
+  require keeps_within(timeline, schedule, limits), bottleneck.marked.size <= timeline.periods.size
+  require bottleneck.narrows_to(timeline, last, from), survives(timeline, schedule, from)
+  claim bottleneck.excess_by(timeline, limits, bottleneck.marked.size)
+    <= lost_down_to(timeline, schedule, last, timeline.periods.size)
+
+  n = bottleneck.marked.size
+  excess_is_trapped(bottleneck, timeline, schedule, limits, last, from, n)
+  prove bottleneck.trapped(timeline, schedule, last, n, limits.size)
+    == lost_down_to(timeline, schedule, last, n)
+  loss_only_grows(timeline, schedule, n, timeline.periods.size)
 }
 
 proof fn excess_is_trapped(
@@ -127,16 +174,20 @@ proof fn excess_is_trapped(
   timeline: Timeline,
   schedule: Schedule,
   limits: [Blocks],
+  last: Int,
+  from: Int,
   n: Int,
 ) {
   require keeps_within(timeline, schedule, limits),
     0 <= n <= bottleneck.marked.size <= timeline.periods.size
+  require bottleneck.narrows_to(timeline, last, from), survives(timeline, schedule, from)
   claim bottleneck.excess_by(timeline, limits, n)
-    <= bottleneck.trapped(timeline, schedule, n, limits.size)
+    <= bottleneck.trapped(timeline, schedule, last, n, limits.size)
 
   if n > 0 {
-    excess_is_trapped(bottleneck, timeline, schedule, limits, n - 1)
-    gain_is_trapped_or_sent(bottleneck, timeline, schedule, limits, n - 1, limits.size)
+    excess_is_trapped(bottleneck, timeline, schedule, limits, last, from, n - 1)
+    if n <= from { loss_only_grows(timeline, schedule, n, from) }
+    gain_is_trapped_or_sent(bottleneck, timeline, schedule, limits, last, n - 1, limits.size)
   }
 }
 
@@ -145,17 +196,37 @@ proof fn gain_is_trapped_or_sent(
   timeline: Timeline,
   schedule: Schedule,
   limits: [Blocks],
+  last: Int,
   p: Int,
   count: Int,
 ) {
   require keeps_within(timeline, schedule, limits), 0 <= count <= limits.size
   require 0 <= p < bottleneck.marked.size <= timeline.periods.size
-  claim bottleneck.trapped(timeline, schedule, p, count)
+  require every r in 0..limits.size {
+    if bottleneck.covers(r, p) {
+      priority_of(timeline, r) <= last or lost_by(timeline, schedule, r, p + 1) == 0
+    }
+  }
+
+  claim bottleneck.trapped(timeline, schedule, last, p, count)
       + bottleneck.gain(timeline, limits, p, count)
-    <= bottleneck.trapped(timeline, schedule, p + 1, count)
+    <= bottleneck.trapped(timeline, schedule, last, p + 1, count)
       + if bottleneck.marked[p].has(true) { schedule.sent[p][..count].sum() } else { 0 }
 
   if count > 0 {
-    gain_is_trapped_or_sent(bottleneck, timeline, schedule, limits, p, count - 1)
+    gain_is_trapped_or_sent(bottleneck, timeline, schedule, limits, last, p, count - 1)
+
+    r = count - 1
+    held = if bottleneck.covers(r, p) { stored_after(timeline, schedule, r, p) } else { 0 }
+    kept = if bottleneck.covers(r, p) { stored_after(timeline, schedule, r, p + 1) } else { 0 }
+    change = if bottleneck.covers(r, p) {
+      recorded_in(timeline, r, p) - schedule.sent[p][r]
+    } else {
+      0
+    }
+
+    prove counted_loss(timeline, schedule, last, r, p) + held + change
+      <= counted_loss(timeline, schedule, last, r, p + 1) + kept
+    prove 0 <= stored_after(timeline, schedule, r, p + 1) <= limits[r]
   }
 }

@@ -1,22 +1,26 @@
 // The new plan, which looks ahead across all the windows.
-import ./allowance { Allowance, least_allowances }
+import ./allowance { Allowance, bottleneck_down_to, least_allowances, losing_priorities }
 import ./bottleneck { Bottleneck }
 import ./draft { soonest_overflow_first }
 import ./fill { Fill }
 import ./network { route }
 import ./replay { highest_fill, replay }
-import ./timeline { Blocks, Recorder, Schedule, Timeline, least_important }
+import ./timeline { Blocks, Priority, Recorder, Schedule, Timeline, least_important }
 import ./triage { kept_blocks }
 
 // A schedule, and the evidence that no other is better.
-pub data Proposal { schedule: Schedule, evidence: Evidence }
+pub data Proposal {
+  schedule: Schedule,
+  evidence: Evidence,
+  reasons: Map<Priority, Bottleneck>,  // Why each priority can't lose less, or else be emptier.
+}
 
 pub type Evidence =
   // Nothing is lost, and any lower level would leave this bottleneck with an excess.
   | lowest_fill(Bottleneck)
-  // The excess of `total` is what's lost. `first` ends with the first period that must lose, and
-  // `survivor` gets that far without loss.
-  | least_loss(total: Bottleneck, first: Bottleneck, survivor: Schedule)
+  // `first` ends with the first period that must lose, and `survivor` gets that far without loss.
+  // `no_later` is why the schedule's own first loss can't be put off.
+  | least_loss(first: Bottleneck, survivor: Schedule, no_later: Bottleneck)
 
 pub fn propose(timeline: Timeline) -> Proposal {
   var proposal = match minimize_fill(timeline) {
@@ -38,7 +42,11 @@ fn minimize_fill(timeline: Timeline) -> Proposal? {
     limits = level.limits(timeline.recorders)
     routing = route(timeline, limits)
     if routing.stranded == 0 {
-      return Proposal { schedule: routing.schedule, evidence: :lowest_fill(bottleneck) }
+      return Proposal {
+        schedule: routing.schedule,
+        evidence: :lowest_fill(bottleneck),
+        reasons: Map(),
+      }
     }
 
     bottleneck = routing.bottleneck
@@ -72,14 +80,27 @@ fn minimize_loss(timeline: Timeline) -> Proposal {
     allowances.any(allowance => not allowance.is_enough(timeline, capacities, p + 1))
   })
 
+  first = route(timeline.through(unavoidable), capacities).bottleneck
+  no_later = if first_loss == unavoidable {
+    first
+  } else {
+    short = allowances.first_where(
+      allowance => not allowance.is_enough(timeline, capacities, first_loss + 1)
+    ) else panic("the search stopped at an allowance that isn't enough")
+    bottleneck_down_to(timeline, short.down_to, capacities, first_loss + 1)
+  }
+
+  var reasons = Map<Priority, Bottleneck>()
+  for priority in losing_priorities(allowances) {
+    reasons[priority] = bottleneck_down_to(timeline, priority, capacities, 0)
+  }
+
   limits = lowest_limits(timeline, fill.full, allowances, first_loss)
+  survivor = soonest_overflow_first(timeline, capacities).schedule
   Proposal {
     schedule: route(kept_blocks(timeline, limits, first_loss), limits).schedule,
-    evidence: :least_loss(
-      total: route(timeline, capacities).bottleneck,
-      first: route(timeline.through(unavoidable), capacities).bottleneck,
-      survivor: soonest_overflow_first(timeline, capacities).schedule,
-    ),
+    evidence: :least_loss(first, survivor, no_later),
+    reasons,
   }
 }
 
@@ -95,7 +116,7 @@ fn lowest_limits(
   var limits = ceiling.limits(recorders)
   for priority in timeline.priorities() {
     // A priority that loses blocks is full, whatever the schedule.
-    if allowances.any(allowance => allowance.down_to + 1 == priority) { continue }
+    if losing_priorities(allowances).has(priority) { continue }
 
     members = timeline.members(priority)
     var level = fill.highest_of(priority, recorders, recorders.map(recorder => recorder.stored))
@@ -103,7 +124,7 @@ fn lowest_limits(
       loop {
         level.apply_to(priority, recorders, edit limits)
         if allowance.is_enough(timeline, limits, first_loss) { break }
-        bottleneck = allowance.bottleneck(timeline, limits, first_loss)
+        bottleneck = bottleneck_down_to(timeline, allowance.down_to, limits, first_loss)
         level = lowest_level_to_clear(timeline, bottleneck, limits, members, allowance.blocks)
           else panic("the allowance was enough at the ceiling")
       }

@@ -11,7 +11,7 @@ test "a window is shared so that the later peaks are level" {
 test "loss is unavoidable only once two recorders have both needed the same window" {
   timeline = timeline_of([4, 4], [(3, [4, 4]), (0, [2, 0]), (0, [0, 2]), (9, [0, 0])])
   proposal = propose(timeline)
-  expect proposal.evidence is :least_loss(_, first, _) and first.marked.size == 3
+  expect proposal.evidence is :least_loss(first, _, _) and first.marked.size == 3
   expect proposal.schedule.sent[0] == [2, 1]
 }
 
@@ -30,7 +30,7 @@ test "fills that are printed alike are still told apart" {
 test "no schedule loses less, loses later or has a lower highest fill" (sample: ShortSample) {
   timeline = sample.timeline()
   best = best_possible(sample)
-  Proposal { schedule, evidence } = propose(timeline)
+  Proposal { schedule, evidence, .. } = propose(timeline)
   accounts = replay(timeline, schedule)
   highest = highest_fill(timeline, accounts)
   expect total_lost(accounts) == best.lost
@@ -38,7 +38,7 @@ test "no schedule loses less, loses later or has a lower highest fill" (sample: 
 
   match evidence {
     :lowest_fill(_) => expect best.first_loss is none
-    :least_loss(_, first, _) => {
+    :least_loss(first, _, _) => {
       p = first.marked.size - 1
       before = Timeline { ..timeline, periods: timeline.periods[..p] }
       expect best.first_loss == p
