@@ -1,4 +1,5 @@
 // The new plan's aims by priority, in the terms that the claims use. None of this is run.
+import ./fill { Fill }
 import ./rules {
   all_lose, capacity_of, is_possible, lost_by, peak_by, stays_within, stored_after, survives,
   total_lost_by,
@@ -52,6 +53,71 @@ pub spec fn is_rival(timeline: Timeline, other: Schedule, schedule: Schedule, n:
 // Aim 2, with loss: no schedule that's as good by aim 1 gets through period p.
 pub spec fn rivals_lose_by(timeline: Timeline, schedule: Schedule, p: Int) -> Bool {
   every other: Schedule { not is_rival(timeline, other, schedule, p + 1) }
+}
+
+// Aim 3: each priority's fill is as low as the aims before it allow. The schedule gets through n
+// periods without loss.
+pub spec fn has_lowest_fills(timeline: Timeline, schedule: Schedule, n: Int) -> Bool {
+  every priority in 1..=9 {
+    any level: Fill { is_lowest_fill(timeline, schedule, n, priority, level) }
+  }
+}
+
+pub spec fn is_lowest_fill(
+  timeline: Timeline,
+  schedule: Schedule,
+  n: Int,
+  priority: Int,
+  level: Fill,
+) -> Bool {
+  fill_is_at_most(timeline, schedule, priority, level) and every other: Schedule {
+    if ties_before(timeline, other, schedule, n, priority) {
+      fill_is_at_least(timeline, other, priority, level)
+    }
+  }
+}
+
+// Whether `other` is as good by every aim that comes before this priority's fill. A schedule that
+// loses blocks fills a recorder, and then its highest fill rules out no other.
+pub spec fn ties_before(
+  timeline: Timeline,
+  other: Schedule,
+  schedule: Schedule,
+  n: Int,
+  priority: Int,
+) -> Bool {
+  is_rival(timeline, other, schedule, n) and every level: Fill {
+    (not stays_within(timeline, schedule, level) or stays_within(timeline, other, level))
+      and every earlier in 1..priority {
+        if fill_is_at_most(timeline, schedule, earlier, level) {
+          fill_is_at_most(timeline, other, earlier, level)
+        }
+      }
+  }
+}
+
+pub spec fn fill_is_at_most(
+  timeline: Timeline,
+  schedule: Schedule,
+  priority: Int,
+  level: Fill,
+) -> Bool {
+  every r in 0..timeline.recorders.size {
+    peak = peak_by(timeline, schedule, r, timeline.periods.size)
+    if priority_of(timeline, r) == priority { level.is_at_least(peak, capacity_of(timeline, r)) }
+  }
+}
+
+pub spec fn fill_is_at_least(
+  timeline: Timeline,
+  schedule: Schedule,
+  priority: Int,
+  level: Fill,
+) -> Bool {
+  level.blocks == 0 or any r in 0..timeline.recorders.size {
+    peak = peak_by(timeline, schedule, r, timeline.periods.size)
+    priority_of(timeline, r) == priority and level.is_at_most(peak, capacity_of(timeline, r))
+  }
 }
 
 // The rest of this file adds up the losses of several priorities, since that's what a bottleneck

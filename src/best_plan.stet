@@ -1,9 +1,11 @@
 // Checks the planner's evidence, so that nothing else has to trust the planner or the flow solver.
-import ./aims { least_sums_meet_first_aim, rivals_lose_by, saves_important_blocks }
+import ./aims {
+  has_lowest_fills, least_sums_meet_first_aim, rivals_lose_by, saves_important_blocks,
+}
 import ./bottleneck { Bottleneck, excess_is_lost, keeps_within }
 import ./fill { Fill }
 import ./planner { Proposal }
-import ./priority_checks { has_least_losses, rules_out_rivals }
+import ./priority_checks { has_least_fills, has_least_losses, rules_out_rivals }
 import ./replay { Account, are_accounts_of, highest_fill, replay, total_lost }
 import ./rules {
   all_lose, all_reach, has_lowest_fill, is_lossless, is_possible, loss_only_grows, lost_by, reaches,
@@ -38,6 +40,7 @@ pub spec fn is_best(plan: BestPlan, timeline: Timeline) -> Bool {
     and all_lose(timeline, lost, end)
     and saves_important_blocks(timeline, plan.schedule)
     and is_verdict_true
+    and has_lowest_fills(timeline, plan.schedule, plan.loss?.first else end)
 }
 
 pub proof fn verdict_matches_accounts(plan: BestPlan, timeline: Timeline) {
@@ -53,16 +56,18 @@ pub proof fn verdict_matches_accounts(plan: BestPlan, timeline: Timeline) {
 pub fn verify(timeline: Timeline, proposal: Proposal) -> BestPlan? {
   claim if result is some(plan) { is_best(plan, timeline) }
 
-  schedule = proposal.schedule
+  Proposal { schedule, evidence, reasons } = proposal
   accounts = replay(timeline, schedule) catch _ { return none }
-  if not has_least_losses(timeline, schedule, accounts, proposal.reasons) { return none }
+  if not has_least_losses(timeline, schedule, accounts, reasons) { return none }
   proof least_sums_meet_first_aim(timeline, schedule)
 
-  match proposal.evidence {
+  match evidence {
     :lowest_fill(bottleneck) => {
       if total_lost(accounts) > 0 { return none }
       highest = highest_fill(timeline, accounts)
       if not must_reach(timeline, highest, bottleneck) { return none }
+      end = timeline.periods.size
+      if not has_least_fills(timeline, schedule, accounts, end, reasons) { return none }
       BestPlan { schedule, accounts, loss: none }
     }
     :least_loss(first, survivor, no_later) => {
@@ -73,17 +78,13 @@ pub fn verify(timeline: Timeline, proposal: Proposal) -> BestPlan? {
       first_loss = try periods_survived(timeline, schedule)
       if first_loss > unavoidable { return none }
       if first_loss < unavoidable and not timeline.has_mixed_priorities() { return none }
-      if not rules_out_rivals(
-        timeline,
-        schedule,
-        accounts,
-        first_loss + 1,
-        timeline.capacities(),
-        no_later,
-      ) {
+
+      capacities = timeline.capacities()
+      if not rules_out_rivals(timeline, schedule, accounts, first_loss + 1, capacities, no_later) {
         return none
       }
 
+      if not has_least_fills(timeline, schedule, accounts, first_loss, reasons) { return none }
       BestPlan { schedule, accounts, loss: LossPeriods { unavoidable, first: first_loss } }
     }
   }

@@ -35,6 +35,13 @@ test "a schedule that loses the wrong blocks, or sooner than their priorities ne
   expect not accepts(timeline, [[0, 1, 1]] + idle)
 }
 
+test "a schedule that leaves an important recorder a block too full is refused, loss or no loss" {
+  timeline =
+    timeline_of([10, 10, 10], [(3, [0, 6, 6]), (0, [each(9, 11), 0, 0])], [each(1, 9), 5, 2])
+  expect accepts(timeline, [[0, 0, 3], [0, 0, 0]])
+  expect not accepts(timeline, [[0, 1, 2], [0, 0, 0]])
+}
+
 test "the planner's evidence is accepted when many priorities compete" {
   timeline = crowded_timeline(each(0..300), width: each(5, 12), length: 30)
   expect verify(timeline, propose(timeline)) is not none

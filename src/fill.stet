@@ -20,6 +20,18 @@ pub spec fn Fill.is_at_most(self, blocks: Int, capacity: Int) -> Bool {
 
 // The highest level among the recorders of one priority, if recorder r holds `held[r]`.
 pub fn highest_of(priority: Priority, recorders: [Recorder], held: [Blocks]) -> Fill {
+  require held.size == recorders.size
+  claim every r, recorder in recorders {
+    if recorder.priority == priority { result.is_at_least(held[r], recorder.capacity) }
+  }
+
+  // It's no higher than that, since it's one of their own levels.
+  claim result.blocks == 0 or any r, recorder in recorders {
+    recorder.priority == priority
+      and result.blocks == held[r]
+      and result.capacity == recorder.capacity
+  }
+
   var highest = empty
   for r, recorder in recorders {
     level = Fill { blocks: held[r], capacity: recorder.capacity }
@@ -31,11 +43,24 @@ pub fn highest_of(priority: Priority, recorders: [Recorder], held: [Blocks]) -> 
 
 // The most that each recorder can hold without going above this level.
 pub fn Fill.limits(self, recorders: [Recorder]) -> List<Blocks> {
+  claim result.size == recorders.size
+  claim every r, limit in result { not @is_at_least(limit + 1, recorders[r].capacity) }
+
   recorders.map(recorder => Blocks(i128(@blocks) * recorder.capacity / @capacity))
 }
 
 // Makes this level the limit for the recorders of one priority.
 pub fn Fill.apply_to(self, priority: Priority, recorders: [Recorder], edit limits: List<Blocks>) {
+  require limits.size == recorders.size
+  claim limits.size == recorders.size
+  claim every r, recorder in recorders {
+    if recorder.priority == priority {
+      not @is_at_least(limits[r] + 1, recorder.capacity)
+    } else {
+      limits[r] == (old limits)[r]
+    }
+  }
+
   for r, limit in @limits(recorders) {
     if recorders[r].priority == priority { limits[r] = limit }
   }

@@ -23,11 +23,7 @@ pub type Evidence =
   | least_loss(first: Bottleneck, survivor: Schedule, no_later: Bottleneck)
 
 pub fn propose(timeline: Timeline) -> Proposal {
-  var proposal = match minimize_fill(timeline) {
-    some(lossless) => favor_important_recorders(timeline, lossless)
-    none => minimize_loss(timeline)
-  }
-
+  var proposal = minimize_fill(timeline) else minimize_loss(timeline)
   use_spare_downlink(timeline, edit proposal.schedule)
   proposal
 }
@@ -42,11 +38,7 @@ fn minimize_fill(timeline: Timeline) -> Proposal? {
     limits = level.limits(timeline.recorders)
     routing = route(timeline, limits)
     if routing.stranded == 0 {
-      return Proposal {
-        schedule: routing.schedule,
-        evidence: :lowest_fill(bottleneck),
-        reasons: Map(),
-      }
+      return favor_important_recorders(timeline, routing.schedule, bottleneck)
     }
 
     bottleneck = routing.bottleneck
@@ -54,17 +46,30 @@ fn minimize_fill(timeline: Timeline) -> Proposal? {
   }
 }
 
-// Lowers each priority's fill in turn, in a schedule that loses nothing.
-fn favor_important_recorders(timeline: Timeline, take lossless: Proposal) -> Proposal {
-  if not timeline.has_mixed_priorities() { return lossless }
+// Lowers each priority's fill in turn, given a schedule that loses nothing, and the bottleneck that
+// sets its highest fill.
+fn favor_important_recorders(
+  timeline: Timeline,
+  take schedule: Schedule,
+  take bottleneck: Bottleneck,
+) -> Proposal {
+  var reasons = Map<Priority, Bottleneck>()
+  if timeline.priorities() is [only] {
+    reasons[only] = bottleneck
+    return Proposal { schedule, evidence: :lowest_fill(bottleneck), reasons }
+  }
 
-  // This is above the flow's level if a recorder starts out fuller than that.
-  accounts = replay(timeline, lossless.schedule) catch _ { panic("a flow can be carried out") }
+  // The highest fill is above the flow's level if a recorder starts out fuller than that.
+  accounts = replay(timeline, schedule) catch _ { panic("a flow can be carried out") }
   highest = highest_fill(timeline, accounts)
 
   nothing = Allowance { down_to: least_important, blocks: 0 }
-  limits = lowest_limits(timeline, highest, [nothing], timeline.periods.size)
-  Proposal { ..lossless, schedule: route(timeline, limits).schedule }
+  limits = lowest_limits(timeline, highest, [nothing], timeline.periods.size, edit reasons)
+  Proposal {
+    schedule: route(timeline, limits).schedule,
+    evidence: :lowest_fill(bottleneck),
+    reasons,
+  }
 }
 
 // Finds a schedule in which each priority in turn loses as few blocks as it can. Then its first
@@ -95,7 +100,7 @@ fn minimize_loss(timeline: Timeline) -> Proposal {
     reasons[priority] = bottleneck_down_to(timeline, priority, capacities, 0)
   }
 
-  limits = lowest_limits(timeline, fill.full, allowances, first_loss)
+  limits = lowest_limits(timeline, fill.full, allowances, first_loss, edit reasons)
   survivor = soonest_overflow_first(timeline, capacities).schedule
   Proposal {
     schedule: route(kept_blocks(timeline, limits, first_loss), limits).schedule,
@@ -105,12 +110,14 @@ fn minimize_loss(timeline: Timeline) -> Proposal {
 }
 
 // What each recorder may hold, once each priority in turn has come down from the ceiling to the
-// lowest level at which the allowances are enough.
+// lowest level at which the allowances are enough. Adds the bottleneck that stops each to
+// `reasons`.
 fn lowest_limits(
   timeline: Timeline,
   ceiling: Fill,
   allowances: [Allowance],
   first_loss: Size,
+  edit reasons: Map<Priority, Bottleneck>,
 ) -> List<Blocks> {
   recorders = timeline.recorders
   var limits = ceiling.limits(recorders)
@@ -127,6 +134,7 @@ fn lowest_limits(
         bottleneck = bottleneck_down_to(timeline, allowance.down_to, limits, first_loss)
         level = lowest_level_to_clear(timeline, bottleneck, limits, members, allowance.blocks)
           else panic("the allowance was enough at the ceiling")
+        reasons[priority] = bottleneck
       }
     }
   }

@@ -1,11 +1,13 @@
 // Checks the planner's evidence for the aims by priority.
 import ./aims {
-  is_rival, loses_least_down_to, losses_add_up, lost_down_to, no_more_in_all, priority_loss,
-  rivals_lose_by, saves_important_blocks, loses_no_more, counted_loss,
+  fill_is_at_least, fill_is_at_most, has_lowest_fills, is_lowest_fill, ties_before, is_rival,
+  loses_least_down_to, losses_add_up, lost_down_to, no_more_in_all, priority_loss, rivals_lose_by,
+  saves_important_blocks, loses_no_more, counted_loss,
 }
 import ./bottleneck { Bottleneck, excess_is_lost_down_to, keeps_within }
-import ./replay { Account, are_accounts_of }
-import ./rules { all_lose, is_possible, total_lost_by }
+import ./fill { Fill }
+import ./replay { Account, are_accounts_of, highest_fill, priority_fill }
+import ./rules { all_lose, is_possible, peak_by, stays_within, stored_after, total_lost_by }
 import ./timeline { Blocks, Priority, Schedule, Timeline, least_important }
 
 // Whether each priority that loses blocks has a bottleneck that shows that it must.
@@ -51,6 +53,86 @@ pub fn has_least_losses(
   }
 
   true
+}
+
+// Whether each priority's fill is shown to be as low as it can be. The schedule gets through n
+// periods without loss.
+pub fn has_least_fills(
+  timeline: Timeline,
+  schedule: Schedule,
+  accounts: [Account],
+  n: Size,
+  reasons: Map<Priority, Bottleneck>,
+) -> Bool {
+  proved require are_accounts_of(accounts, timeline, schedule)
+  claim if result { has_lowest_fills(timeline, schedule, n) }
+
+  highest = highest_fill(timeline, accounts)
+  var limits = highest.limits(timeline.recorders)
+  prove stays_within(timeline, schedule, highest)
+  for priority in 1..least_important + 1 {
+    invariant limits.size == timeline.recorders.size
+    invariant every other: Schedule {
+      if ties_before(timeline, other, schedule, n, priority) {
+        keeps_within(timeline, other, limits)
+      }
+    }
+
+    invariant every earlier in 1..priority {
+      any level: Fill { is_lowest_fill(timeline, schedule, n, earlier, level) }
+    }
+
+    level = priority_fill(timeline, accounts, priority)
+    prove fill_is_at_most(timeline, schedule, priority, level)
+    if limits_to_beat(timeline, limits, priority, level) is some(lower) {
+      bottleneck = reasons.get(priority) else return false
+      if not rules_out_rivals(timeline, schedule, accounts, n, lower, bottleneck) { return false }
+    }
+
+    prove is_lowest_fill(timeline, schedule, n, priority, level)
+    prove every other: Schedule {
+      if ties_before(timeline, other, schedule, n, priority + 1) {
+        ties_before(timeline, other, schedule, n, priority)
+          and fill_is_at_most(timeline, other, priority, level)
+      }
+    }
+
+    level.apply_to(priority, timeline.recorders, edit limits)
+  }
+
+  true
+}
+
+// Lowers the limits so that the priority stays below this level. Returns none if no schedule can do
+// that, since it starts out that full.
+fn limits_to_beat(
+  timeline: Timeline,
+  limits: [Blocks],
+  priority: Priority,
+  level: Fill,
+) -> List<Blocks>? {
+  require limits.size == timeline.recorders.size
+  claim every other: Schedule {
+    if keeps_within(timeline, other, limits)
+        and not fill_is_at_least(timeline, other, priority, level) {
+      result is some(lower) and keeps_within(timeline, other, lower)
+    }
+  }
+
+  if level.blocks == 0 { return none }
+
+  recorders = timeline.recorders
+  below = level.limits_below(recorders)
+  for r, recorder in recorders {
+    prove every other: Schedule { stored_after(timeline, other, r, 0) == recorder.stored }
+    if recorder.priority == priority and recorder.stored > below[r] { return none }
+  }
+
+  List.filled_by(limits.size, r => if recorders[r].priority == priority {
+    below[r]
+  } else {
+    limits[r]
+  })
 }
 
 // Whether the bottleneck shows that a schedule can't lose as little as this one, get through n
