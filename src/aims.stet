@@ -1,8 +1,7 @@
 // The new plan's aims by priority, in the terms that the claims use. None of this is run.
 import ./fill { Fill }
 import ./rules {
-  all_lose, capacity_of, is_possible, lost_by, peak_by, stays_within, stored_after, survives,
-  total_lost_by,
+  all_lose, capacity_of, is_possible, lost_by, peak_by, stays_within, survives, total_lost_by,
 }
 import ./timeline { Schedule, Timeline }
 
@@ -156,7 +155,6 @@ pub proof fn no_more_in_all(timeline: Timeline, other: Schedule, schedule: Sched
   if last > 0 {
     no_more_in_all(timeline, other, schedule, last - 1)
     losses_add_up(timeline, other, last)
-    losses_add_up(timeline, schedule, last)
   }
 }
 
@@ -175,7 +173,6 @@ pub proof fn least_sums_meet_first_aim(timeline: Timeline, schedule: Schedule) {
     lost_down_to(timeline, other, 9, end) == total_lost_by(timeline, other, end)
   }
 
-  prove loses_least_down_to(timeline, schedule, 9)
   prove every other: Schedule {
     every priority in 1..=9 {
       if is_possible(timeline, other) and loses_no_more(timeline, other, schedule, priority - 1) {
@@ -183,9 +180,7 @@ pub proof fn least_sums_meet_first_aim(timeline: Timeline, schedule: Schedule) {
       }
     }
   } by {
-    prove loses_least_down_to(timeline, schedule, priority)
     no_more_in_all(timeline, other, schedule, priority - 1)
     losses_add_up(timeline, other, priority)
-    losses_add_up(timeline, schedule, priority)
   }
 }

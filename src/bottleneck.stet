@@ -164,9 +164,6 @@ pub proof fn excess_is_lost_down_to(
 
   n = bottleneck.marked.size
   excess_is_trapped(bottleneck, timeline, schedule, limits, last, from, n)
-  prove bottleneck.trapped(timeline, schedule, last, n, limits.size)
-    == lost_down_to(timeline, schedule, last, n)
-  loss_only_grows(timeline, schedule, n, timeline.periods.size)
 }
 
 proof fn excess_is_trapped(

@@ -1,13 +1,12 @@
 // Checks the planner's evidence for the aims by priority.
 import ./aims {
-  fill_is_at_least, fill_is_at_most, has_lowest_fills, is_lowest_fill, ties_before, is_rival,
-  loses_least_down_to, losses_add_up, lost_down_to, no_more_in_all, priority_loss, rivals_lose_by,
-  saves_important_blocks, loses_no_more, counted_loss,
+  fill_is_at_least, fill_is_at_most, has_lowest_fills, is_lowest_fill, is_rival,
+  loses_least_down_to, losses_add_up, lost_down_to, no_more_in_all, ties_before,
 }
 import ./bottleneck { Bottleneck, excess_is_lost_down_to, keeps_within }
 import ./fill { Fill }
 import ./replay { Account, are_accounts_of, highest_fill, priority_fill }
-import ./rules { all_lose, is_possible, peak_by, stays_within, stored_after, total_lost_by }
+import ./rules { is_possible, stays_within, stored_after }
 import ./timeline { Blocks, Priority, Schedule, Timeline, least_important }
 
 // Whether each priority that loses blocks has a bottleneck that shows that it must.
@@ -71,15 +70,10 @@ pub fn has_least_fills(
   var limits = highest.limits(timeline.recorders)
   prove stays_within(timeline, schedule, highest)
   for priority in 1..least_important + 1 {
-    invariant limits.size == timeline.recorders.size
     invariant every other: Schedule {
       if ties_before(timeline, other, schedule, n, priority) {
         keeps_within(timeline, other, limits)
       }
-    }
-
-    invariant every earlier in 1..priority {
-      any level: Fill { is_lowest_fill(timeline, schedule, n, earlier, level) }
     }
 
     level = priority_fill(timeline, accounts, priority)
@@ -173,9 +167,6 @@ fn count_lost(timeline: Timeline, schedule: Schedule, accounts: [Account], last:
 
   var lost = 0
   for r, account in accounts {
-    invariant lost == range_list(0, r)
-      .sum(each => counted_loss(timeline, schedule, last, each, timeline.periods.size))
-
     if timeline.recorders[r].priority <= last { lost += account.lost }
   }
 
