@@ -23,6 +23,7 @@ pub fn least_allowances(timeline: Timeline) -> List<Allowance> {
   allowances + [Allowance { down_to: least_important, blocks }]
 }
 
+// The priority that each allowance but the last stops short of.
 pub fn losing_priorities(allowances: [Allowance]) -> List<Priority> {
   allowances.filter_map(allowance => Priority.of(allowance.down_to + 1))
 }
@@ -33,7 +34,8 @@ pub fn Allowance.is_enough(self, timeline: Timeline, limits: [Blocks], first_los
   soonest_overflow_first(timeline.down_to(@down_to, first_loss), limits).stranded <= @blocks
 }
 
-// A bottleneck whose excess is that loss. It marks the other priorities only before `first_loss`.
+// A bottleneck whose excess is what an allowance down to this priority has to cover. It marks the
+// other priorities only before `first_loss`.
 pub fn bottleneck_down_to(
   timeline: Timeline,
   priority: Int,

@@ -3,18 +3,19 @@
 // The solver crosses the whole network once for each length of path that it needs, and a block may
 // wait for thousands of periods. So from an empty flow, its time is quadratic in the plan's length.
 //
-// No schedule strands fewer blocks than the draft, which is far quicker than the solver. So the
-// planner's searches use it alone wherever they need no minimum cut.
+// No schedule strands fewer blocks than the draft, or starts later. It's far quicker than the
+// solver, so the planner's searches use it alone wherever they need no minimum cut.
 import ./timeline { Blocks, Schedule, Timeline }
 
-// `stranded` counts the blocks that the schedule has no room for.
-pub data Draft { schedule: Schedule, stranded: Int }
+// `stranded` counts the blocks that the schedule has no room for, and `first_stranded` is the
+// period of the first.
+pub data Draft { schedule: Schedule, stranded: Int, first_stranded: Size? }
 
 // Always sends from the recorder that would be the first to go over its limit. A block that would
 // never be in the way stays stored.
 pub fn soonest_overflow_first(timeline: Timeline, limits: [Blocks]) -> Draft {
   var forecasts = List.filled_by(limits.size, r => Forecast(timeline, r, limits[r]))
-  var schedule = Schedule { sent: [] }, stranded = 0
+  var schedule = Schedule { sent: [] }, stranded = 0, first_stranded: Size? = none
   for p, period in timeline.periods {
     schedule.sent.push(share_period(edit forecasts, p, period.downlink))
     for edit forecast in forecasts {
@@ -22,9 +23,11 @@ pub fn soonest_overflow_first(timeline: Timeline, limits: [Blocks]) -> Draft {
       if overflow > 0 { forecast.remove(overflow) }
       stranded += overflow
     }
+
+    if stranded > 0 and first_stranded is none { first_stranded = p }
   }
 
-  Draft { schedule, stranded }
+  Draft { schedule, stranded, first_stranded }
 }
 
 // Returns what each recorder sends in period p.

@@ -9,7 +9,7 @@ test "the soonest overflow is served first, and only as far as it needs" {
 
 test "the draft leaves the solver nothing to reroute" (sample: Sample) {
   timeline = sample.timeline()
-  Draft { schedule, stranded } = soonest_overflow_first(timeline, timeline.capacities())
+  Draft { schedule, stranded, .. } = soonest_overflow_first(timeline, timeline.capacities())
   expect total_lost(replay(timeline, schedule)) == route(timeline, timeline.capacities()).stranded
   expect total_lost(replay(timeline, schedule)) == stranded
 }

@@ -77,23 +77,10 @@ fn favor_important_recorders(
 fn minimize_loss(timeline: Timeline) -> Proposal {
   capacities = timeline.capacities()
   allowances = least_allowances(timeline)
-  unavoidable = least_where(timeline.periods.size - 1, p => {
-    soonest_overflow_first(timeline.through(p), capacities).stranded > 0
-  })
-
-  first_loss = least_where(unavoidable, p => {
-    allowances.any(allowance => not allowance.is_enough(timeline, capacities, p + 1))
-  })
-
+  draft = soonest_overflow_first(timeline, capacities)
+  unavoidable = draft.first_stranded else panic("full recorders weren't enough")
   first = route(timeline.through(unavoidable), capacities).bottleneck
-  no_later = if first_loss == unavoidable {
-    first
-  } else {
-    short = allowances.first_where(
-      allowance => not allowance.is_enough(timeline, capacities, first_loss + 1)
-    ) else panic("the search stopped at an allowance that isn't enough")
-    bottleneck_down_to(timeline, short.down_to, capacities, first_loss + 1)
-  }
+  (first_loss, no_later) = earlier_loss(timeline, allowances, unavoidable) else (unavoidable, first)
 
   var reasons = Map<Priority, Bottleneck>()
   for priority in losing_priorities(allowances) {
@@ -101,12 +88,29 @@ fn minimize_loss(timeline: Timeline) -> Proposal {
   }
 
   limits = lowest_limits(timeline, fill.full, allowances, first_loss, edit reasons)
-  survivor = soonest_overflow_first(timeline, capacities).schedule
   Proposal {
     schedule: route(kept_blocks(timeline, limits, first_loss), limits).schedule,
-    evidence: :least_loss(first, survivor, no_later),
+    evidence: :least_loss(first, draft.schedule, no_later),
     reasons,
   }
+}
+
+// If the allowances force a loss before the period in which it's unavoidable, returns the latest
+// period that it can be in, and the bottleneck that shows why.
+fn earlier_loss(
+  timeline: Timeline,
+  allowances: [Allowance],
+  unavoidable: Size,
+) -> (Size, Bottleneck)? {
+  capacities = timeline.capacities()
+  var latest = unavoidable, tightest: Allowance? = none
+  for allowance in reverse allowances {
+    if allowance.is_enough(timeline, capacities, latest) { continue }
+    latest = least_where(latest - 1, p => not allowance.is_enough(timeline, capacities, p + 1))
+    tightest = allowance
+  }
+
+  (latest, bottleneck_down_to(timeline, (try tightest).down_to, capacities, latest + 1))
 }
 
 // What each recorder may hold, once each priority in turn has come down from the ceiling to the
