@@ -1,6 +1,6 @@
 # downlink
 
-Shares a space probe's transmission windows among its instruments' recorders. The old C module turns the observation plan into data volumes, and always sends from the fullest recorder. This command keeps the volumes, and uses network flow to look ahead across all the windows, so that the highest fill level is as low as it can be. Then it replays both plans.
+Shares a space probe's transmission windows among its instruments' recorders. The old C module turns the observation plan into data volumes, and always sends from the fullest recorder. This command keeps the volumes, and uses network flow to look ahead across all the windows, so that the highest fill level is as low as it can be, and any loss falls on the least important data. Then it replays both plans.
 
 ## Running it
 Building needs a C compiler. Keep the folder tmp/main.foreign beside the program.
@@ -31,9 +31,28 @@ radar          400   356      44     0         80.0%
 
 Time is cut into *periods* wherever an observation or a window starts or ends. Each carries only the whole blocks that fit in its own seconds. They're numbered from 1, and those that can carry a block are listed. "Produced" includes what a recorder held at the start.
 
-If every plan loses data, the first line names the first period that no plan gets through, as in `Loss cannot be avoided in period 4, from 2000 s to 3000 s.` The amounts are then those that lose the fewest blocks.
+If every plan loses data, the first line names the first period that no plan gets through, as in `Loss cannot be avoided in period 4, from 2000 s to 3000 s.` The amounts are still printed, and a last table, `Blocks that the new plan loses`, gives each recorder's loss in each period that has any.
 
 It exits with 0 if nothing is lost, 1 if loss can't be avoided, 2 for bad input, and 3 if the output can't be written. If one of its own checks fails, it panics with 101.
+
+## Priorities
+A priority's loss is the sum of its recorders' losses, and its fill is the highest of their highest fills. The new plan has three aims, and each chooses only among the plans that are best by the earlier ones.
+1. The most important priority loses as few blocks as it can, then the next, and so on. This never adds to the total loss.
+2. If anything is lost, the first loss is as late as it can be. If nothing is, the highest fill of all the recorders is as low as it can be.
+3. The most important priority's fill is as low as it can be, then the next's, and so on.
+
+If aim 1 makes the new plan lose before the period that the first line names, a second line says so, as in `To save more important data, the new plan first loses in period 2, from 10 s to 20 s.` With two or more priorities, the table `By priority` follows the replays.
+
+```text
+By priority
+priority  produced  new lost  old lost  new fill  old fill
+       2        30         0         5    100.0%    100.0%
+       9        30        10         5    100.0%    100.0%
+
+Blocks that the new plan loses
+period  start  end  camera  radar
+     2     10   20      10      0
+```
 
 ## The observation plan
 It's a JSON file like [examples/flyby.json](examples/flyby.json), or `-` for standard input. Times are in seconds, and rates in bits a second.
@@ -41,11 +60,11 @@ It's a JSON file like [examples/flyby.json](examples/flyby.json), or `-` for sta
 | Field | What it holds |
 |-|-|
 | `block_bits` | The size of a block. |
-| `recorders` | Each has a `name`, a `capacity` in blocks, and optionally the blocks already `stored`. |
+| `recorders` | Each has a `name`, a `capacity` in blocks, and optionally the blocks already `stored` and a `priority`, from 1 (most important) to 9. Without one it has 5. |
 | `observations` | Each has its `recorder`'s name, a `start`, an `end` and a `rate`. |
 | `windows` | Each has a `start`, an `end` and a `rate`. |
 
-Numbers are whole, and at most 4,294,967,295. That's also the most blocks that a plan can produce in all, or a period can carry. Time and memory roughly follow the number of periods times the number of recorders. A year for 12 recorders, each with a daily observation, takes about a second, and four years up to about 8.
+Numbers are whole, and at most 4,294,967,295. That's also the most blocks that a plan can produce in all, or a period can carry. Time and memory roughly follow the number of periods times the number of recorders. A year for 12 recorders, each with a daily observation, takes under a second with one priority, and up to about 3 with all nine. Ten years take about 5 and 35.
 
 ## What's proved, checked and tested
 The proofs start from the plan as it's decoded from JSON, and count whole blocks at the ends of periods (see [NOTES.md](NOTES.md)). So "no plan" and "every plan" below leave out any that splits a block between periods, and nothing is proved about the order of events inside a period. They're about runs that finish, and don't rule out a panic.
@@ -57,26 +76,29 @@ The proofs start from the plan as it's decoded from JSON, and count whole blocks
 - The table of amounts has a row for just those periods that can carry a block, in order, with each recorder's amount under its name. The proof stops at that table's cells.
 - Unless the output can't be written, the report is printed whole, and the exit code is then 0 if the new plan loses nothing, and 1 if it loses anything. A plan that's refused gets no report, and the code 2.
 
-**Checked on every run.** The C module and the new planner aren't proved. The volumes are checked against the observation plan, both plans go through the replay, the old one is checked against its rule, and the new one comes with a minimum cut as evidence. The command panics, and prints no plan, if a check fails. It's proved that if they pass:
+**Checked on every run.** The C module and the new planner aren't proved. The volumes are checked against the observation plan, both plans go through the replay, the old one is checked against its rule, and the new one comes with minimum cuts as evidence. The command panics, and prints no plan, if a check fails. It's proved that if they pass:
 - Time is cut just where an observation or a window starts or ends. A period in a window can carry just the whole blocks that fit in its own seconds.
 - In all of a window's periods together, the new plan sends no more bits than the window can carry, and it sends nothing outside a window.
 - Each recorder's blocks add up to what it held at the start and what the observations that name it produce. Each block arrives in the period in which its last bit is recorded, and isn't sent in an earlier one.
 - The old plan's accounts are those of the C module's schedule for these same volumes. In each period that schedule sends all that it can, and each recorder that sends was, before its last block, at least as full as the others are left. A tie goes to the first.
 - No plan loses fewer blocks than the new one, so it never loses more than the old one.
 - If it loses nothing, no plan without loss has a lower highest fill level.
-- If a period is named, every plan has lost a block by the end of it, and the new one loses none sooner.
+- No plan loses fewer blocks of one priority without losing more of a more important one.
+- If loss is called unavoidable in a period, every plan has lost a block by the end of it, and some plan loses none sooner. With a single priority, the new one loses none sooner.
+- The period given for the new plan's own first loss is the right one, and no plan that's as good by aim 1 gets through it.
+- No plan that's as good by aims 1 and 2, and by the more important priorities' fills, gives a priority a lower fill.
 
 **Only tested**
 - That the C module always passes those checks. Its volumes are compared with a plain reading of drawn JSON plans, with numbers up to 32 bits. Both they and its fullest-first rule are also compared with models that count single bits and blocks.
-- That the new planner always passes them, on drawn timelines with up to 16 recorders. It's compared with an exhaustive search on small ones with up to 4.
+- That the new planner always passes them, on drawn timelines with up to 16 recorders. It's compared with an exhaustive search on small ones with up to 4, by all three aims.
 - That the new plan leaves none of a period's capacity unused while there's data to send.
-- Its speed, on long and wide plans with short and long windows.
+- Its speed, on long and wide plans with short and long windows, and on a year with all nine priorities.
 - Reading the file, decoding its JSON, and refusing overlapping windows or too many blocks. So is that every valid plan is accepted.
-- The rest of the report: its first line, the replays' tables, which plan each table shows, and the layout. Tests carry out the printed amounts recorder by recorder, on drawn plans with up to 7 recorders and on a year's plans with 12. On the drawn ones they check every other cell too.
+- The rest of the report: its opening lines, the replays' tables, the tables by priority and of losses, which plan each table shows, and the layout. Tests carry out the printed amounts recorder by recorder, on drawn plans with up to 7 recorders and on a year's plans with 12. On the drawn ones they check every other cell too.
 
 ## Where things are
 - legacy/ is the old C module, and src/legacy.stet and src/legacy.c call it, in a sandbox.
-- src/network.stet builds the flow network, src/draft.stet gives it a flow to start from, and src/planner.stet searches with it.
-- src/plan.stet defines an observation plan's volumes, and src/rules.stet what a schedule does with them. src/plan_rules.stet joins the two, to give the spec's rules in seconds, bits and names.
-- src/volumes.stet, src/replay.stet, src/old_plan.stet, src/bottleneck.stet and src/best_plan.stet are the checks.
+- src/network.stet builds the flow network, src/draft.stet gives it a flow to start from, and src/planner.stet searches with it. src/allowance.stet finds how much each priority has to lose, and src/triage.stet chooses the blocks.
+- src/plan.stet defines an observation plan's volumes, and src/rules.stet what a schedule does with them. src/plan_rules.stet joins the two, to give the spec's rules in seconds, bits and names. src/aims.stet defines the aims by priority.
+- src/volumes.stet, src/replay.stet, src/old_plan.stet, src/bottleneck.stet, src/priority_checks.stet and src/best_plan.stet are the checks.
 - src/sample_plans.tests draws observation plans, and src/printed_report.tests carries out their reports.
