@@ -1,7 +1,8 @@
 # Notes
 
 ## Open questions about the spec
-None.
+- **Are more rows, and pauses, acceptable where gathered playback commands would break a rule?** One row for each recorder, back to back from the window's start, can send blocks before they're recorded (rule 2), or leave a recorder to fill up or overflow while it waits (rules 4 to 8). Those rules win, so just those windows are laid out differently, as README.md describes. The alternative is to plan for one row each from the start, which would change the amounts and could lose more.
+- **Can the probe wait for a block that's still being recorded?** A block may be sent in the period that records it, so commands are judged at the ends of periods, as amounts are. If a window and an observation both run from 0 s to 100 s, and the link is ten times as fast, the row is from 0 s to 10 s, when only a tenth of its blocks exist. A recorder can also be over its capacity in the middle of a period. Ruling those out needs a stricter rule for the amounts too.
 
 ## Rules that must always hold
 1. Every block produced is counted exactly once, as sent, stored or lost.
@@ -12,12 +13,16 @@ None.
 6. Loss is only called unavoidable in a period if it's the first that no plan gets through without loss. The new plan loses sooner only to save more important blocks, and the report then says when.
 7. Carrying out the printed amounts gives just the new plan's printed replay and losses. The old plan's replay is that of the fullest-first rule on the same volumes.
 8. No block is lost to save less important ones: no plan loses fewer blocks of one priority without losing more of a more important one.
+9. In each window, the playback commands send just as many blocks from each recorder as the printed amounts give it there.
+10. Every command lies inside its window, and no two overlap.
+11. Carrying out the commands sends no block before the period that records it, loses just the printed losses, and takes no recorder above its printed highest fill.
 
 ## Other rules
 - The old module is the one in legacy/.
 - "Fullest" means the largest share of capacity, both in the old rule and in a highest fill level.
 - A block may be sent in the period that records it, even if it's only finished as the window closes. Levels are judged at the start of the plan and at the ends of periods.
-- A block's transmission never straddles two periods, so a window whose periods are all shorter than a block carries nothing.
+- In the amounts, a block's transmission never straddles two periods, so a window whose periods are all shorter than a block carries nothing.
+- A playback command doesn't pause at the end of a period. A block that's partly sent then must have been recorded, and still takes up room.
 - An observation's last block is padded, and counts as a whole one. A block belongs to the period in which its last bit is recorded, and takes no room before then.
 - A full recorder loses the blocks that arrive, and keeps those that it has. So a priority that loses anything has a fill of 100%.
 - The old rule chooses again for every block, and ignores priorities. It counts what the current period records, and a tie goes to the recorder that's listed first.
