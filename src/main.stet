@@ -6,11 +6,13 @@ import ./comparison { compare, is_comparison_of }
 import ./plan { Plan, are_volumes_of, has_clear_names }
 import ./plan_file
 import ./plan_rules { keeps_to_plan, possible_schedules_keep_to_plan }
+import ./playback
 import ./report
 
 // Shares a probe's transmission windows among its recorders.
 data Options {
   plan: cli.FileOrDash,  // the observation plan, in JSON, or - for standard input
+  playback: Bool,        // end the report with timed commands for each window
 }
 
 Options is cli.Cli { plan as "PLAN" }
@@ -20,7 +22,7 @@ const exit_bad_input = 2
 const exit_output_lost = 3
 
 // A report is only made of checked plans, and its amounts keep to the plan that was read.
-claim before report.render(timeline, plans) {
+claim before report.render(timeline, plans, _) {
   is_comparison_of(plans, timeline) and any json.decode_strict<Plan>(_) returned plan {
     has_clear_names(plan)
       and are_volumes_of(timeline, plan)
@@ -31,7 +33,7 @@ claim before report.render(timeline, plans) {
 fn main() -> u8 {
   // Unless the output is lost, the report is all that's printed, and the exit code says whether its
   // new plan loses anything. The codes are README.md's.
-  claim every report.render(_, plans) returned text {
+  claim every report.render(_, plans, _) returned text {
     lost = plans.new_plan.accounts.sum(account => account.lost)
     result == 3 or (io.printed() == text.bytes and result == if lost == 0 { 0 } else { 1 })
   }
@@ -43,18 +45,20 @@ fn main() -> u8 {
   claim not (plan_file.parse returned _) or report.render returned _
 
   options = cli.read<Options>("downlink") catch e { return cli.report(e) }
-  timeline = plan_file.parse(io.reader_or_stdin(options.plan.path()).read_all()) catch e {
+  (plan, timeline) = plan_file.parse(io.reader_or_stdin(options.plan.path()).read_all()) catch e {
     return io.report(exit_bad_input, "downlink: {e}")
   }
 
   plans = compare(timeline)
-  prove every plan: Plan {
-    if are_volumes_of(timeline, plan) { keeps_to_plan(plan, timeline, plans.new_plan.schedule) }
-  } by {
-    possible_schedules_keep_to_plan(plan, timeline, plans.new_plan.schedule)
+  proof possible_schedules_keep_to_plan(plan, timeline, plans.new_plan.schedule)
+
+  commands = if options.playback {
+    playback.commands_for(plan, timeline, plans.new_plan)
+  } else {
+    none
   }
 
-  io.write_stdout(report.render(timeline, plans)) catch e {
+  io.write_stdout(report.render(timeline, plans, commands)) catch e {
     return io.report(exit_output_lost, "downlink: the output is incomplete: {e}")
   }
 

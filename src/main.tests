@@ -467,3 +467,189 @@ test "a block can be sent while it's being recorded, but not with link time from
   expect run_on(plan) == 0
   expect run_on(plan.replace(`"mag", "start": 0`, `"mag", "start": 9`)) == 1
 }
+
+fn run_playback_on(plan: Str) -> u8 {
+  io.save("plan.json", plan)
+  Env.arguments = ["--playback", "plan.json"]
+  main()
+}
+
+// Returns the table that --playback adds. The option mustn't change anything else.
+fn playback_table(plan: Str, exit_code: u8) -> Text {
+  Stdout.out.clear()
+  expect run_on(plan) == exit_code
+  before = "{Stdout.out.utf8_lossy()}\nPlayback commands\n"
+
+  Stdout.out.clear()
+  expect run_playback_on(plan) == exit_code
+  expect Stdout.out.starts_with(before) and Log.lines.is_empty()
+  Stdout.out[before.size..].utf8_lossy()
+}
+
+test "the most important recorder is played back first, and an empty one has no command" {
+  plan = """
+    \{
+      "block_bits": 8,
+      "recorders": [
+        \{"name": "camera", "capacity": 40, "stored": 30},
+        \{"name": "radar", "capacity": 20, "stored": 15, "priority": 2},
+        \{"name": "dust", "capacity": 10, "priority": 1}
+      ],
+      "observations": [],
+      "windows": [\{"start": 100, "end": 130, "rate": 16}]
+    }
+    """
+
+  expect playback_table(plan, exit_code: 0) == """
+    window    start      end  recorder  blocks
+         1  100.000  107.500     radar      15
+         1  107.500  122.500    camera      30
+
+    """
+}
+
+test "a recorder's amounts in a window are gathered into one command" {
+  plan = """
+    \{
+      "block_bits": 8,
+      "recorders": [
+        \{"name": "camera", "capacity": 40, "stored": 30},
+        \{"name": "radar", "capacity": 40}
+      ],
+      "observations": [
+        \{"recorder": "radar", "start": 10, "end": 20, "rate": 8},
+        \{"recorder": "camera", "start": 40, "end": 50, "rate": 32}
+      ],
+      "windows": [\{"start": 0, "end": 30, "rate": 8}, \{"start": 60, "end": 120, "rate": 8}]
+    }
+    """
+
+  expect playback_table(plan, exit_code: 0) == """
+    window    start      end  recorder  blocks
+         1    0.000   30.000    camera      30
+         2   60.000  100.000    camera      40
+         2  100.000  110.000     radar      10
+
+    """
+}
+
+test "recorders that share a priority go as listed, and times are rounded down" {
+  plan = """
+    \{
+      "block_bits": 8,
+      "recorders": [
+        \{"name": "radar", "capacity": 4, "stored": 1},
+        \{"name": "magnetometer", "capacity": 4, "stored": 1},
+        \{"name": "camera", "capacity": 4, "stored": 1}
+      ],
+      "observations": [],
+      "windows": [\{"start": 5, "end": 14, "rate": 3}]
+    }
+    """
+
+  expect playback_table(plan, exit_code: 0) == """
+    window   start     end      recorder  blocks
+         1   5.000   7.666         radar       1
+         1   7.666  10.333  magnetometer       1
+         1  10.333  13.000        camera       1
+
+    """
+}
+
+test "windows are numbered in order of time, even those that touch or send nothing" {
+  plan = """
+    \{
+      "block_bits": 8,
+      "recorders": [\{"name": "camera", "capacity": 50}],
+      "observations": [\{"recorder": "camera", "start": 10, "end": 20, "rate": 24}],
+      "windows": [
+        \{"start": 50, "end": 60, "rate": 32},
+        \{"start": 0, "end": 10, "rate": 8},
+        \{"start": 40, "end": 50, "rate": 8},
+        \{"start": 25, "end": 30, "rate": 0}
+      ]
+    }
+    """
+
+  expect playback_table(plan, exit_code: 0) == """
+    window   start     end  recorder  blocks
+         3  40.000  50.000    camera      10
+         4  50.000  55.000    camera      20
+
+    """
+}
+
+test "the commands come after the table of losses" {
+  plan = """
+    \{
+      "block_bits": 8,
+      "recorders": [
+        \{"name": "camera", "capacity": 20, "priority": 9},
+        \{"name": "radar", "capacity": 20, "priority": 2}
+      ],
+      "observations": [
+        \{"recorder": "camera", "start": 0, "end": 10, "rate": 24},
+        \{"recorder": "radar", "start": 0, "end": 10, "rate": 8}
+      ],
+      "windows": [\{"start": 20, "end": 40, "rate": 16}]
+    }
+    """
+
+  expect playback_table(plan, exit_code: 1) == """
+    window   start     end  recorder  blocks
+         1  20.000  25.000     radar      10
+         1  25.000  35.000    camera      20
+
+    """
+}
+
+test "if nothing is sent, the table of commands has just its headings" {
+  plan = """
+    \{
+      "block_bits": 8,
+      "recorders": [\{"name": "camera", "capacity": 20, "stored": 5}],
+      "observations": [],
+      "windows": [\{"start": 0, "end": 7, "rate": 1}]
+    }
+    """
+
+  expect playback_table(plan, exit_code: 0) == """
+    window  start  end  recorder  blocks
+
+    """
+}
+
+test "commands' times are exact with the largest numbers" {
+  plan = """
+    \{
+      "block_bits": 4000000000,
+      "recorders": [
+        \{"name": "camera", "capacity": 200, "stored": 100},
+        \{"name": "radar", "capacity": 400, "stored": 200, "priority": 1}
+      ],
+      "observations": [],
+      "windows": [\{"start": 4294967000, "end": 4294967295, "rate": 4294967295}]
+    }
+    """
+
+  expect playback_table(plan, exit_code: 0) == """
+    window           start             end  recorder  blocks
+         1  4294967000.000  4294967186.264     radar     200
+         1  4294967186.264  4294967279.396    camera     100
+
+    """
+}
+
+test "a plan that's refused gets no commands" {
+  plan = """
+    \{
+      "block_bits": 8,
+      "recorders": [\{"name": "camera", "capacity": 20, "stored": 5}],
+      "observations": [],
+      "windows": [\{"start": 0, "end": 10, "rate": 8}, \{"start": 9, "end": 20, "rate": 8}]
+    }
+    """
+
+  expect run_playback_on(plan) == 2
+  expect Stdout.out == "" and Log.lines == ["downlink: two windows overlap at 9 s"]
+}

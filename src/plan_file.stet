@@ -22,10 +22,13 @@ pub Mistake is Shown {
   }
 }
 
-pub fn parse(source: [u8]) -> Timeline {
+pub fn parse(source: [u8]) -> (Plan, Timeline) {
   claim if succeeds {
     any json.decode_strict<Plan>(text) returned plan {
-      text == source and has_clear_names(plan) and are_volumes_of(result, plan)
+      text == source
+        and result.0 == plan
+        and has_clear_names(plan)
+        and are_volumes_of(result.1, plan)
     }
   }
 
@@ -38,7 +41,7 @@ pub fn parse(source: [u8]) -> Timeline {
 
   timeline = Timeline { recorders: plan.recorders, periods }
   if not volumes.match_plan(timeline, plan) { panic("the volumes don't match the plan") }
-  timeline
+  (plan, timeline)
 }
 
 fn resolve_names(plan: Plan) -> List<Observation> {

@@ -13,7 +13,7 @@ const example = """
   """
 
 test "a plan becomes volumes, with its windows in order" {
-  expect parse(example) == Timeline {
+  expect parse(example).1 == Timeline {
     recorders: [
       Recorder { name: "camera", capacity: 50, stored: 7 },
       Recorder { name: "radar", capacity: 20 },
@@ -26,7 +26,7 @@ test "a plan becomes volumes, with its windows in order" {
   }
 }
 
-fn parse_with(before: Str, after: Str) -> Timeline { parse(example.replace(before, after)) }
+fn parse_with(before: Str, after: Str) -> Timeline { parse(example.replace(before, after)).1 }
 
 test "a recorder has the priority that it's given, or else 5" {
   priority = each(1..=9)
@@ -59,7 +59,7 @@ test "numbers out of range and unknown fields are refused" {
 fn expect_plain_reading(plan: Plan) {
   source = to_json(plan)
   if plain_periods(plan) is some(periods) {
-    expect parse(source) == Timeline { recorders: plan.recorders, periods }
+    expect parse(source) == (plan, Timeline { recorders: plan.recorders, periods })
   } else {
     expect parse(source) fails Mistake.too_many_blocks
   }

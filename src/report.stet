@@ -1,13 +1,14 @@
 // The text that the command prints.
 import unicode
 import ./best_plan { LossPeriods }
+import ./commands { Ticks, WindowCommands }
 import ./comparison { Comparison }
 import ./fill { Fill }
 import ./replay { Account, highest_fill, priority_fill, total_lost }
 import ./rules { downlink_in }
 import ./timeline { Blocks, Period, Schedule, Timeline }
 
-pub fn render(timeline: Timeline, comparison: Comparison) -> Text {
+pub fn render(timeline: Timeline, comparison: Comparison, playback: List<WindowCommands>?) -> Text {
   Comparison { old_accounts, new_plan } = comparison
   var sections: List<Text> = [
     "{verdict(timeline, new_plan.loss)}\n",
@@ -22,6 +23,10 @@ pub fn render(timeline: Timeline, comparison: Comparison) -> Text {
 
   if total_lost(new_plan.accounts) > 0 {
     sections.push("Blocks that the new plan loses\n{losses_table(timeline, new_plan.accounts)}")
+  }
+
+  if playback is some(windows) {
+    sections.push("Playback commands\n{commands_table(timeline, windows)}")
   }
 
   sections.join("\n")
@@ -107,6 +112,29 @@ fn losses_table(timeline: Timeline, accounts: [Account]) -> Text {
   }
 
   unicode.format_table(rows, List.filled(rows[0].size, unicode.Align.right))
+}
+
+fn commands_table(timeline: Timeline, windows: [WindowCommands]) -> Text {
+  var rows: List<List<Text>> = [["window", "start", "end", "recorder", "blocks"]]
+  for w, contact in windows {
+    for command in contact.commands {
+      rows.push([
+        "{w + 1}",
+        seconds_text(command.start, contact.window.rate),
+        seconds_text(command.end, contact.window.rate),
+        timeline.recorders[command.recorder].name,
+        "{command.blocks}",
+      ])
+    }
+  }
+
+  unicode.format_table(rows, List.filled(rows[0].size, unicode.Align.right))
+}
+
+// Three decimals, rounded down.
+fn seconds_text(time: Ticks, rate: u32) -> Text {
+  milliseconds = Int(time * 1000 / rate)
+  "{milliseconds / 1000}.{(milliseconds % 1000).zero_pad(3)}"
 }
 
 // The rest of this file says what the table of amounts holds, for its claim. None of it is run.
