@@ -15,6 +15,7 @@ pub data Account {
   peak: Blocks,               // The most that it ever held.
   periods_before_loss: Size,  // This is all of them if it lost nothing.
   losses: List<Int>,          // What it lost in each period.
+  levels: List<Blocks>,       // What it held at the end of each period.
 }
 
 pub type Violation = wrong_shape | beyond_window | not_recorded
@@ -90,7 +91,9 @@ pub spec fn describes(
     and account.peak == peak_by(timeline, schedule, r, n)
     and lost_by(timeline, schedule, r, account.periods_before_loss) == 0
     and account.losses.size == n
-    and every p, blocks in account.losses { blocks == lost_in(timeline, schedule, r, p) }
+    and (every p, blocks in account.losses { blocks == lost_in(timeline, schedule, r, p) })
+    and account.levels.size == n
+    and every p, blocks in account.levels { blocks == stored_after(timeline, schedule, r, p + 1) }
 }
 
 fn check_windows(timeline: Timeline, schedule: Schedule) {
@@ -122,6 +125,7 @@ fn replay_recorder(timeline: Timeline, schedule: Schedule, r: Size) -> Account {
     peak: start,
     periods_before_loss: 0,
     losses: [],
+    levels: [],
   }
 
   for p, period in timeline.periods {
@@ -138,6 +142,7 @@ fn replay_recorder(timeline: Timeline, schedule: Schedule, r: Size) -> Account {
     account.stored = min(left, recorder.capacity)
     account.lost += left - account.stored
     account.losses.push(left - account.stored)
+    account.levels.push(account.stored)
     account.peak = max(account.peak, account.stored)
     if account.lost == 0 { account.periods_before_loss = p + 1 }
   }

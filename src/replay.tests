@@ -13,6 +13,7 @@ test "each block is sent, stored or lost" {
       peak: 5,
       periods_before_loss: 0,
       losses: [1, 0],
+      levels: [5, 1],
     },
     Account {
       produced: 4,
@@ -22,6 +23,7 @@ test "each block is sent, stored or lost" {
       peak: 1,
       periods_before_loss: 2,
       losses: [0, 0],
+      levels: [0, 1],
     },
   ]
 }
