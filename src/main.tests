@@ -1,4 +1,5 @@
 import system { FakeDisk, FakeEnv, FakeLog, FakeStdout }
+import ./printed_commands { check_commands }
 import ./printed_report { follow_old_rule, follow_table, read_report, unavoidable_loss }
 import ./sample_plans { SamplePlan, plain_periods, to_json }
 
@@ -652,4 +653,74 @@ test "a plan that's refused gets no commands" {
 
   expect run_playback_on(plan) == 2
   expect Stdout.out == "" and Log.lines == ["downlink: two windows overlap at 9 s"]
+}
+
+// In the next tests, one command for each recorder from the window's start would break a rule.
+
+const late_radar = """
+  \{
+    "block_bits": 8,
+    "recorders": [
+      \{"name": "camera", "capacity": 40, "stored": 15},
+      \{"name": "radar", "capacity": 40, "priority": 1}
+    ],
+    "observations": [
+      \{"recorder": "radar", "start": 20, "end": 30, "rate": 8},
+      \{"recorder": "camera", "start": 60, "end": 70, "rate": 8},
+      \{"recorder": "radar", "start": 60, "end": 70, "rate": 4}
+    ],
+    "windows": [\{"start": 0, "end": 30, "rate": 8}, \{"start": 80, "end": 100, "rate": 8}]
+  }
+  """
+
+test "a command doesn't come before its blocks are recorded, and other windows are as usual" {
+  expect playback_table(late_radar, exit_code: 0) == """
+    window   start     end  recorder  blocks
+         1   0.000  15.000    camera      15
+         1  20.000  30.000     radar      10
+         2  80.000  85.000     radar       5
+         2  85.000  95.000    camera      10
+
+    """
+}
+
+// If the radar went first, the camera would lose 10 blocks, or be 75% full and not 50%.
+test "a recorder doesn't overflow, or pass its highest fill, while a more important one sends" {
+  (capacity, radar_rate) = each((20, 24), (40, 8))
+  plan = """
+    \{
+      "block_bits": 8,
+      "recorders": [
+        \{"name": "camera", "capacity": {capacity}, "stored": 20},
+        \{"name": "radar", "capacity": 40, "stored": 20, "priority": 1}
+      ],
+      "observations": [
+        \{"recorder": "camera", "start": 0, "end": 4, "rate": 8},
+        \{"recorder": "camera", "start": 4, "end": 10, "rate": 8},
+        \{"recorder": "radar", "start": 30, "end": 40, "rate": {radar_rate}}
+      ],
+      "windows": [\{"start": 0, "end": 20, "rate": 8}]
+    }
+    """
+
+  expect playback_table(plan, exit_code: 0) == """
+    window   start     end  recorder  blocks
+         1   0.000  10.000    camera      10
+         1  10.000  20.000     radar      10
+
+    """
+}
+
+test "the commands keep the rules, and are back to back unless that breaks one" (
+  sample: SamplePlan,
+) {
+  plan = sample.plan()
+  exit_code = run_on(to_json(plan))
+  if plain_periods(plan) is none {
+    expect run_playback_on(to_json(plan)) == 2 and Stdout.out == ""
+    return
+  }
+
+  printed = read_report(Stdout.out.utf8_lossy())
+  check_commands(plan, printed, playback_table(to_json(plan), exit_code))
 }

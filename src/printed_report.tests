@@ -37,7 +37,7 @@ fn take_table(edit sections: List<Text>, title: Str) -> List<Row> {
   section.lines()[1..].map(line => row_of(line))
 }
 
-fn row_of(line: Str) -> Row { line.words().map(word => "{word}") }
+pub fn row_of(line: Str) -> Row { line.words().map(word => "{word}") }
 
 // What has become of one recorder's blocks so far.
 type Tally { produced: Int, sent: Int, held: Int, lost: Int, peak: Int }
