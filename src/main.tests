@@ -684,6 +684,26 @@ test "a command doesn't come before its blocks are recorded, and other windows a
     """
 }
 
+test "a pause keeps a window's commands gathered and in order, if there's time for it" {
+  plan = late_radar.replace(`0, "end": 30, "rate": 8}, `, `0, "end": 50, "rate": 16}, `)
+  expect playback_table(plan, exit_code: 0).starts_with("""
+    window   start     end  recorder  blocks
+         1  25.000  30.000     radar      10
+         1  30.000  37.500    camera      15
+         2
+    """)
+}
+
+test "if there isn't, a less important recorder uses the time before the recording" {
+  plan = late_radar.replace(`0, "end": 30, "rate": 8}, `, `0, "end": 30, "rate": 40}, `)
+  expect playback_table(plan, exit_code: 0).starts_with("""
+    window   start     end  recorder  blocks
+         1   0.000   3.000    camera      15
+         1  28.000  30.000     radar      10
+         2
+    """)
+}
+
 // If the radar went first, the camera would lose 10 blocks, or be 75% full and not 50%.
 test "a recorder doesn't overflow, or pass its highest fill, while a more important one sends" {
   (capacity, radar_rate) = each((20, 24), (40, 8))
@@ -723,4 +743,22 @@ test "the commands keep the rules, and are back to back unless that breaks one" 
 
   printed = read_report(Stdout.out.utf8_lossy())
   check_commands(plan, printed, playback_table(to_json(plan), exit_code))
+}
+
+// This is the example in NOTES.md's open question.
+test "a command that's only ahead of its recording inside a period isn't moved" {
+  plan = """
+    \{
+      "block_bits": 8,
+      "recorders": [\{"name": "camera", "capacity": 100}],
+      "observations": [\{"recorder": "camera", "start": 0, "end": 100, "rate": 8}],
+      "windows": [\{"start": 0, "end": 100, "rate": 80}]
+    }
+    """
+
+  expect playback_table(plan, exit_code: 0) == """
+    window  start     end  recorder  blocks
+         1  0.000  10.000    camera     100
+
+    """
 }

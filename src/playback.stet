@@ -4,8 +4,11 @@ import ./command_checks { Amounts, carry_out }
 import ./commands { Command, WindowCommands, ticks_at }
 import ./legacy { Span }
 import ./plan { Plan, are_consecutive }
-import ./timeline { Timeline }
+import ./timeline { Period, Timeline }
 import ./volumes { periods_during }
+
+// In order of preference. A pause lets a recorder record the blocks that it has to send.
+type Pace = back_to_back | with_pauses
 
 // Returns every window, in order of time.
 pub fn commands_for(plan: Plan, timeline: Timeline, new_plan: BestPlan) -> List<WindowCommands> {
@@ -23,25 +26,65 @@ pub fn commands_for(plan: Plan, timeline: Timeline, new_plan: BestPlan) -> List<
 fn propose(window: Span, amounts: Amounts) -> List<Command> {
   proved require are_consecutive(amounts.timeline.periods)
 
-  gathered = gather(window, amounts)
-  if carry_out(gathered, window, amounts) { gathered } else { gather_in_parts(window, amounts) }
+  for pace in Pace.all {
+    gathered = gather(window, pace, amounts)
+    if carry_out(gathered, window, amounts) { return gathered }
+  }
+
+  gather_in_parts(window, amounts)
 }
 
-// One command for each recorder that sends anything, most important first.
-fn gather(span: Span, amounts: Amounts) -> List<Command> {
+// One command for each recorder that sends anything, most important first. With pauses they may run
+// past the span's end, unless it's a single period.
+fn gather(span: Span, pace: Pace, amounts: Amounts) -> List<Command> {
   proved require are_consecutive(amounts.timeline.periods)
 
   Amounts { block_bits, timeline, schedule, .. } = amounts
   (from, to) = periods_during(timeline.periods, span.start, span.end)
-  var gathered = List<Command>()
+  var gathered = List<Command>(), unsent = schedule.sent[from..to].sum(row => row.sum())
   for r in timeline.positions().sorted_by(each => timeline.recorders[each].priority) {
     blocks = schedule.sent[from..to].sum(row => row[r])
     if blocks == 0 { continue }
-    start = gathered.last()?.end else ticks_at(span, span.start)
+
+    var start = gathered.last()?.end else ticks_at(span, span.start)
+    if pace is :with_pauses {
+      ready = ready_at(r, blocks, span, amounts)
+      latest = u32((ticks_at(span, span.end) - i128(unsent) * block_bits) / span.rate)
+      start = max(start, ticks_at(span, if to - from == 1 { min(ready, latest) } else { ready }))
+    }
+
     gathered.push(Command { recorder: r, blocks, start, end: start + i128(blocks) * block_bits })
+    unsent -= blocks
   }
 
   gathered
+}
+
+// The first whole second from which recorder r can send this many blocks without overtaking its
+// recording, if that's steady within each period.
+fn ready_at(r: Size, blocks: Int, span: Span, amounts: Amounts) -> u32 {
+  proved require are_consecutive(amounts.timeline.periods)
+
+  Amounts { block_bits, timeline, accounts, .. } = amounts
+  (from, to) = periods_during(timeline.periods, span.start, span.end)
+  var ready = i128(span.start)
+  var available: Int = if from == 0 {
+    timeline.recorders[r].stored
+  } else {
+    accounts[r].levels[from - 1]
+  }
+
+  for p in from..to {
+    if available >= blocks { break }
+    Period { start, end, recorded, .. } = timeline.periods[p]
+    kept = recorded[r] - accounts[r].losses[p]
+    needed = min(kept, blocks - available)
+    spare_seconds = if needed < kept { i128(end - start) * (kept - needed) / kept } else { 0 }
+    available += needed
+    ready = max(ready, end - spare_seconds - i128(available) * block_bits / span.rate)
+  }
+
+  u32(ready)
 }
 
 fn gather_in_parts(window: Span, amounts: Amounts) -> List<Command> {
@@ -50,7 +93,7 @@ fn gather_in_parts(window: Span, amounts: Amounts) -> List<Command> {
   var joined = List<Command>(), start = window.start
   while start < window.end {
     part = first_part(Span { ..window, start }, amounts)
-    for command in gather(part, amounts) { push_or_join(edit joined, command) }
+    for command in gather(part, :with_pauses, amounts) { push_or_join(edit joined, command) }
     start = part.end
   }
 
@@ -69,7 +112,7 @@ fn first_part(span: Span, amounts: Amounts) -> Span {
   while step > 0 and last < to - 1 {
     step = min(step, to - 1 - last)
     longer = Span { ..span, end: periods[last + step].end }
-    if carry_out(gather(longer, amounts), longer, amounts) {
+    if carry_out(gather(longer, :with_pauses, amounts), longer, amounts) {
       last += step
       step *= 2
     } else {

@@ -62,7 +62,7 @@ fn back_to_back(plan: Plan, report: PrintedReport, window: Span) -> List<Sending
 }
 
 // A printed time is rounded, so this takes the exact one from the row before, or else from the
-// start of a period.
+// whole second at which a pause ends.
 fn read_sendings(plan: Plan, window: Span, rows: [Row]) -> List<Sending> {
   var sendings = List<Sending>(), free_from: i128 = 0
   for row in rows {
