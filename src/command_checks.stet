@@ -1,9 +1,14 @@
 // Checks that commands carry out a schedule. They move blocks between a window's periods, so they
 // can break rules that the schedule keeps.
+import ./command_rules {
+  amount_during, are_commands_for, are_in_order, bits_from, blocks_from, keep_to_replay,
+  amounts_outside_are_left_out, all_is_sent_by_the_end, lie_inside, progress,
+}
 import ./commands { Command, Ticks, ticks_at }
 import ./legacy { BlockBits, Span }
 import ./plan { are_consecutive }
-import ./replay { Account }
+import ./replay { Account, are_accounts_of }
+import ./rules { blocks_are_conserved, sent_by }
 import ./timeline { Schedule, Timeline }
 import ./volumes { periods_during }
 
@@ -15,16 +20,32 @@ pub data Amounts {
   accounts: [Account],
 }
 
+pub spec fn Amounts.are_checked(self) -> Bool {
+  are_consecutive(@timeline.periods) and are_accounts_of(@accounts, @timeline, @schedule)
+}
+
 // `span` is a window, or a run of its periods.
 pub fn carry_out(commands: [Command], span: Span, amounts: Amounts) -> Bool {
-  proved require are_consecutive(amounts.timeline.periods)
+  proved require amounts.are_checked()
+  claim if result {
+    are_commands_for(commands, span, amounts.block_bits, amounts.timeline, amounts.schedule)
+  }
 
   fit_in(commands, span, amounts) and follow_replay(commands, span, amounts)
 }
 
 fn fit_in(commands: [Command], span: Span, amounts: Amounts) -> Bool {
+  claim if result {
+    lie_inside(commands, span, amounts.block_bits) and are_in_order(commands)
+  }
+
   var free_from = ticks_at(span, span.start)
-  for command in commands {
+  for at, command in commands {
+    invariant free_from >= span.start * span.rate and are_in_order(commands[..at])
+    invariant every done in commands[..at] {
+      span.start * span.rate <= done.start < done.end <= free_from
+    }
+
     Command { recorder, blocks, start, end } = command
     if recorder >= amounts.accounts.size or blocks <= 0 { return false }
     if start < free_from or end != start + i128(blocks) * amounts.block_bits { return false }
@@ -35,25 +56,69 @@ fn fit_in(commands: [Command], span: Span, amounts: Amounts) -> Bool {
 }
 
 fn follow_replay(commands: [Command], span: Span, amounts: Amounts) -> Bool {
-  proved require are_consecutive(amounts.timeline.periods)
+  proved require amounts.are_checked()
+  proved require lie_inside(commands, span, amounts.block_bits), are_in_order(commands)
+  claim if result {
+    are_commands_for(commands, span, amounts.block_bits, amounts.timeline, amounts.schedule)
+  }
+
+  Amounts { block_bits, timeline, schedule, accounts } = amounts
+  (from, to) = periods_during(timeline.periods, span.start, span.end)
+  proof amounts_outside_are_left_out(timeline, schedule, span, 0, from)
 
   // How many more bits each recorder has sent by the commands than by the schedule.
-  var leads = List.filled(amounts.accounts.size, i128(0))
-  (from, to) = periods_during(amounts.timeline.periods, span.start, span.end)
+  var leads = List.filled(accounts.size, i128(0)), now = span.start
   for p in from..to {
-    period = amounts.timeline.periods[p]
-    add_bits(edit leads, commands, ticks_at(span, period.start), ticks_at(span, period.end))
-    for r, account in amounts.accounts {
-      leads[r] -= i128(amounts.schedule.sent[p][r]) * amounts.block_bits
-      if not is_harmless(leads[r], account, p, amounts.block_bits) { return false }
+    invariant leads.size == accounts.size
+    invariant now == if p == from { span.start } else { timeline.periods[p - 1].end }
+    invariant every r, lead in leads {
+      lead
+        == bits_from(commands, r, now * span.rate)
+          - amount_during(timeline, schedule, span, r, p) * block_bits
+    }
+
+    invariant every r in 0..accounts.size {
+      every done in from..p {
+        keep_to_replay(commands, span, block_bits, timeline, schedule, r, done)
+      }
+    }
+
+    end = timeline.periods[p].end
+    add_bits(edit leads, commands, ticks_at(span, now), ticks_at(span, end))
+    now = end
+    for r, account in accounts {
+      invariant leads.size == accounts.size
+      invariant every each, lead in leads {
+        n = if each < r { p + 1 } else { p }
+        lead
+          == bits_from(commands, each, now * span.rate)
+            - amount_during(timeline, schedule, span, each, n) * block_bits
+      }
+
+      invariant every done in 0..r {
+        keep_to_replay(commands, span, block_bits, timeline, schedule, done, p)
+      }
+
+      leads[r] -= i128(schedule.sent[p][r]) * block_bits
+      if not is_harmless(leads[r], account, p, block_bits) { return false }
+      proof blocks_are_conserved(timeline, schedule, r, p + 1)
     }
   }
 
-  leads.all(lead => lead == 0)
+  proof amounts_outside_are_left_out(timeline, schedule, span, max(from, to), timeline.periods.size)
+  proof all_is_sent_by_the_end(commands, span, block_bits)
+  now == span.end and leads.all(lead => lead == 0)
 }
 
 // Adds the bits that each recorder sends between two times to its total.
 fn add_bits(edit totals: List<i128>, commands: [Command], start: Ticks, end: Ticks) {
+  proved require are_in_order(commands), every command in commands { command.start < command.end }
+  proved require start <= end
+  claim totals.size == (old totals).size
+  claim every r, total in totals {
+    total == (old totals)[r] + bits_from(commands, r, end) - bits_from(commands, r, start)
+  }
+
   from = commands.partition_point(command => command.end <= start)
   to = commands.partition_point(command => command.start < end)
   for at in from..to {

@@ -2,6 +2,7 @@ import cli
 import io
 import json
 import ./best_plan
+import ./command_rules { is_playback_of }
 import ./comparison { compare, is_comparison_of }
 import ./plan { Plan, are_volumes_of, has_clear_names }
 import ./plan_file
@@ -21,12 +22,16 @@ const exit_unavoidable_loss = 1
 const exit_bad_input = 2
 const exit_output_lost = 3
 
-// A report is only made of checked plans, and its amounts keep to the plan that was read.
-claim before report.render(timeline, plans, _) {
+// A report is only made of checked plans, and its amounts and commands keep to the plan that was
+// read.
+claim before report.render(timeline, plans, commands) {
   is_comparison_of(plans, timeline) and any json.decode_strict<Plan>(_) returned plan {
     has_clear_names(plan)
       and are_volumes_of(timeline, plan)
       and keeps_to_plan(plan, timeline, plans.new_plan.schedule)
+      and (if commands is some(windows) {
+        is_playback_of(windows, plan, timeline, plans.new_plan.schedule)
+      })
   }
 }
 

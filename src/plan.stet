@@ -14,6 +14,8 @@ pub data Plan is Json {
 pub data NamedObservation is Json { recorder: Text, start: u32, end: u32, rate: u32 }
   where start < end, "end must be after start"
 
+pub fn Plan.windows_in_order(self) -> List<Span> { @windows.sorted_by(window => window.start) }
+
 // The rest of this file says what the plan's volumes are, in the terms that the claims use. None of
 // it is run.
 
@@ -105,6 +107,11 @@ pub spec fn has_clear_names(plan: Plan) -> Bool {
     and every observation in plan.observations {
       any recorder in plan.recorders { recorder.name == observation.recorder }
     }
+}
+
+pub spec fn has_windows_apart(plan: Plan) -> Bool {
+  in_order = plan.windows_in_order()
+  every at in 1..in_order.size { in_order[at - 1].end <= in_order[at].start }
 }
 
 pub proof fn periods_are_in_order(periods: [Period]) {

@@ -1,7 +1,7 @@
 // Reads an observation plan from JSON, and has the C module turn it into volumes.
 import json
 import ./legacy { Legacy, Observation, Span }
-import ./plan { Plan, are_volumes_of, has_clear_names }
+import ./plan { Plan, are_volumes_of, has_clear_names, has_windows_apart }
 import ./timeline { Timeline, max_blocks }
 import ./volumes
 
@@ -28,13 +28,14 @@ pub fn parse(source: [u8]) -> (Plan, Timeline) {
       text == source
         and result.0 == plan
         and has_clear_names(plan)
+        and has_windows_apart(plan)
         and are_volumes_of(result.1, plan)
     }
   }
 
   plan = json.decode_strict<Plan>(source)
   observations = resolve_names(plan)
-  check_apart(plan.windows)
+  check_apart(plan)
   periods = Legacy.volumes(plan.block_bits, plan.recorders, observations, plan.windows) catch _ {
     fail Mistake.too_many_blocks
   }
@@ -64,8 +65,10 @@ fn resolve_names(plan: Plan) -> List<Observation> {
 }
 
 // The probe has one transmitter, so two windows at once wouldn't add up.
-fn check_apart(windows: [Span]) {
-  in_order = windows.sorted_by(window => window.start)
+fn check_apart(plan: Plan) {
+  claim succeeds == has_windows_apart(plan)
+
+  in_order = plan.windows_in_order()
   for at in 1..in_order.size {
     if in_order[at].start < in_order[at - 1].end {
       fail Mistake.windows_overlap(in_order[at].start)

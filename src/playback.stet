@@ -1,9 +1,11 @@
 // Turns the new plan's amounts, which come period by period, into commands for each window.
 import ./best_plan { BestPlan }
 import ./command_checks { Amounts, carry_out }
+import ./command_rules { is_playback_of }
 import ./commands { Command, WindowCommands, ticks_at }
 import ./legacy { Span }
-import ./plan { Plan, are_consecutive }
+import ./plan { Plan, are_consecutive, has_windows_apart }
+import ./replay { are_accounts_of }
 import ./timeline { Period, Timeline }
 import ./volumes { periods_during }
 
@@ -12,11 +14,13 @@ type Pace = back_to_back | with_pauses
 
 // Returns every window, in order of time.
 pub fn commands_for(plan: Plan, timeline: Timeline, new_plan: BestPlan) -> List<WindowCommands> {
-  proved require are_consecutive(timeline.periods)
+  proved require has_windows_apart(plan), are_consecutive(timeline.periods)
+  proved require are_accounts_of(new_plan.accounts, timeline, new_plan.schedule)
+  claim is_playback_of(result, plan, timeline, new_plan.schedule)
 
   BestPlan { schedule, accounts, .. } = new_plan
   amounts = Amounts { block_bits: plan.block_bits, timeline, schedule, accounts }
-  plan.windows.sorted_by(window => window.start).map(window => {
+  plan.windows_in_order().map(window => {
     proposed = propose(window, amounts)
     if not carry_out(proposed, window, amounts) { panic("the commands failed their check") }
     WindowCommands { window, commands: proposed }
@@ -24,7 +28,7 @@ pub fn commands_for(plan: Plan, timeline: Timeline, new_plan: BestPlan) -> List<
 }
 
 fn propose(window: Span, amounts: Amounts) -> List<Command> {
-  proved require are_consecutive(amounts.timeline.periods)
+  proved require amounts.are_checked()
 
   for pace in Pace.all {
     gathered = gather(window, pace, amounts)
@@ -37,7 +41,7 @@ fn propose(window: Span, amounts: Amounts) -> List<Command> {
 // One command for each recorder that sends anything, most important first. With pauses they may run
 // past the span's end, unless it's a single period.
 fn gather(span: Span, pace: Pace, amounts: Amounts) -> List<Command> {
-  proved require are_consecutive(amounts.timeline.periods)
+  proved require amounts.are_checked()
 
   Amounts { block_bits, timeline, schedule, .. } = amounts
   (from, to) = periods_during(timeline.periods, span.start, span.end)
@@ -63,7 +67,7 @@ fn gather(span: Span, pace: Pace, amounts: Amounts) -> List<Command> {
 // The first whole second from which recorder r can send this many blocks without overtaking its
 // recording, if that's steady within each period.
 fn ready_at(r: Size, blocks: Int, span: Span, amounts: Amounts) -> u32 {
-  proved require are_consecutive(amounts.timeline.periods)
+  proved require amounts.are_checked()
 
   Amounts { block_bits, timeline, accounts, .. } = amounts
   (from, to) = periods_during(timeline.periods, span.start, span.end)
@@ -88,7 +92,7 @@ fn ready_at(r: Size, blocks: Int, span: Span, amounts: Amounts) -> u32 {
 }
 
 fn gather_in_parts(window: Span, amounts: Amounts) -> List<Command> {
-  proved require are_consecutive(amounts.timeline.periods)
+  proved require amounts.are_checked()
 
   var joined = List<Command>(), start = window.start
   while start < window.end {
@@ -104,7 +108,7 @@ fn gather_in_parts(window: Span, amounts: Amounts) -> List<Command> {
 // The step doubles and halves, since adding one period at a time would be quadratic in a long
 // window.
 fn first_part(span: Span, amounts: Amounts) -> Span {
-  proved require are_consecutive(amounts.timeline.periods)
+  proved require amounts.are_checked()
 
   periods = amounts.timeline.periods
   (from, to) = periods_during(periods, span.start, span.end)

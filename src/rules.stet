@@ -156,7 +156,7 @@ pub proof fn nothing_is_sent_early(timeline: Timeline, schedule: Schedule, r: In
   blocks_are_conserved(timeline, schedule, r, n)
 }
 
-proof fn blocks_are_conserved(timeline: Timeline, schedule: Schedule, r: Int, n: Int) {
+pub proof fn blocks_are_conserved(timeline: Timeline, schedule: Schedule, r: Int, n: Int) {
   claim produced_by(timeline, r, n)
     == sent_by(schedule, r, n)
       + stored_after(timeline, schedule, r, n)

@@ -134,7 +134,7 @@ fn count_finished(observation: NamedObservation, block_bits: BlockBits, time: u3
 // The range of the periods that overlap this stretch of time.
 pub fn periods_during(periods: [Period], start: u32, end: u32) -> (Size, Size) {
   proved require are_consecutive(periods)
-  claim result.1 <= periods.size
+  claim result.0 <= periods.size and result.1 <= periods.size
   claim every p, period in periods { (result.0 <= p < result.1) == overlaps(period, start, end) }
 
   proof periods_are_in_order(periods)
