@@ -1,14 +1,14 @@
 // Checks that commands carry out a schedule. They move blocks between a window's periods, so they
 // can break rules that the schedule keeps.
 import ./command_rules {
-  amount_during, are_commands_for, are_in_order, bits_from, blocks_from, keep_to_replay,
-  amounts_outside_are_left_out, all_is_sent_by_the_end, lie_inside, progress,
+  all_is_sent_by_the_end, amount_during, amounts_outside_are_left_out, are_commands_for,
+  are_in_order, bits_from, keep_to_replay, lie_inside,
 }
 import ./commands { Command, Ticks, ticks_at }
 import ./legacy { BlockBits, Span }
 import ./plan { are_consecutive }
 import ./replay { Account, are_accounts_of }
-import ./rules { blocks_are_conserved, sent_by }
+import ./rules { blocks_are_conserved }
 import ./timeline { Schedule, Timeline }
 import ./volumes { periods_during }
 
@@ -42,9 +42,6 @@ fn fit_in(commands: [Command], span: Span, amounts: Amounts) -> Bool {
   var free_from = ticks_at(span, span.start)
   for at, command in commands {
     invariant free_from >= span.start * span.rate and are_in_order(commands[..at])
-    invariant every done in commands[..at] {
-      span.start * span.rate <= done.start < done.end <= free_from
-    }
 
     Command { recorder, blocks, start, end } = command
     if recorder >= amounts.accounts.size or blocks <= 0 { return false }
@@ -69,7 +66,6 @@ fn follow_replay(commands: [Command], span: Span, amounts: Amounts) -> Bool {
   // How many more bits each recorder has sent by the commands than by the schedule.
   var leads = List.filled(accounts.size, i128(0)), now = span.start
   for p in from..to {
-    invariant leads.size == accounts.size
     invariant now == if p == from { span.start } else { timeline.periods[p - 1].end }
     invariant every r, lead in leads {
       lead
@@ -87,14 +83,6 @@ fn follow_replay(commands: [Command], span: Span, amounts: Amounts) -> Bool {
     add_bits(edit leads, commands, ticks_at(span, now), ticks_at(span, end))
     now = end
     for r, account in accounts {
-      invariant leads.size == accounts.size
-      invariant every each, lead in leads {
-        n = if each < r { p + 1 } else { p }
-        lead
-          == bits_from(commands, each, now * span.rate)
-            - amount_during(timeline, schedule, span, each, n) * block_bits
-      }
-
       invariant every done in 0..r {
         keep_to_replay(commands, span, block_bits, timeline, schedule, done, p)
       }
