@@ -1,7 +1,10 @@
 import system { FakeDisk, FakeEnv, FakeLog, FakeStdout }
+import ./legacy { BlockBits, Span }
+import ./plan { NamedObservation }
 import ./printed_commands { check_commands }
 import ./printed_report { follow_old_rule, follow_table, read_report, unavoidable_loss }
 import ./sample_plans { SamplePlan, plain_periods, to_json }
+import ./timeline { Recorder }
 
 const flyby: Str = embed "../examples/flyby.json"
 
@@ -734,7 +737,28 @@ test "a recorder doesn't overflow, or pass its highest fill, while a more import
 test "the commands keep the rules, and are back to back unless that breaks one" (
   sample: SamplePlan,
 ) {
-  plan = sample.plan()
+  expect_right_commands(sample.plan())
+}
+
+type FewTimes = List<u32> where it.size <= 6
+
+test "the commands are exact with any 32-bit numbers" (
+  block_bits: BlockBits,
+  window: Span,
+  times: FewTimes,
+  rate: u32,
+  stored: u16,
+) {
+  recorders = List.filled_by(2, r => Recorder { name: "r{r}", capacity: 100_000, stored })
+  edges = Set.of(times).keys().sorted()
+  observations = List.filled_by(max(edges.size - 1, 0), at => {
+    NamedObservation { recorder: "r{at % 2}", start: edges[at], end: edges[at + 1], rate }
+  })
+
+  expect_right_commands(Plan { block_bits, recorders, observations, windows: [window] })
+}
+
+fn expect_right_commands(plan: Plan) {
   exit_code = run_on(to_json(plan))
   if plain_periods(plan) is none {
     expect run_playback_on(to_json(plan)) == 2 and Stdout.out == ""

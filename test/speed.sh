@@ -66,6 +66,21 @@ for size in "1 10000" "4 2000" "12 365" "60 16"; do
   done
 done
 
+# One window for 100,000 periods. Its first half is one command, with a highest fill of 25 blocks.
+# That leaves room to gather the other 25,000 observations, of 10 blocks each, three at a time.
+awk 'BEGIN {
+  printf "{\"block_bits\": 8, \"windows\": [{\"start\": 0, \"end\": 1000000, \"rate\": 20}],"
+  printf "\"recorders\": [{\"name\": \"r0\", \"capacity\": 100}], \"observations\": ["
+  for (i = 0; i < 50000; i++) {
+    printf "%s{\"recorder\": \"r0\", \"start\": %d, \"end\": %d, \"rate\": %d}",
+      i ? "," : "", 20 * i, 20 * i + 10, i < 25000 ? 40 : 8
+  }
+  print "]}"
+}' > plan.json
+(ulimit -t "$max_seconds" && exec "$PROGRAM" --playback plan.json) > report
+commands=$(sed '1,/^Playback commands$/d' report | grep -c r0)
+[ "$commands" = 8335 ] || { echo "expected 8335 commands, but got $commands"; exit 1; }
+
 # A year with all nine priorities takes up to about 3 s.
 max_seconds=15
 for hours in 1 12; do

@@ -122,6 +122,31 @@ replay_report() {
     }' cuts parts report
 }
 
+# With --playback, the same report is followed by commands that send each window's amounts inside it.
+check_commands() {
+  sed '/^Playback commands$/,$d' with_commands | sed '$d' | cmp - report
+  awk '
+    function expect(holds, what) { if (!holds) { print what ": " $0; failed = 1 } }
+    FILENAME == "parts" && $1 == "window" { n++; opens[n] = $2; closes[n] = $3; rate[n] = $4 }
+    /^[A-Z]/ { title = $0 }
+    !/^ *[0-9]/ { next }
+    title == "Blocks to transmit" {
+      while (closes[w] < $3) w++
+      for (r = 0; r < 12; r++) unsent[w " r" r] += $(5 + r)
+    }
+    title == "Playback commands" {
+      expect(opens[$1] <= $2 && $3 <= closes[$1], "outside its window")
+      expect(free_from <= $2, "overlaps the command before")
+      expect(($3 - $2 - $5 * 96 / rate[$1]) ^ 2 < 0.001 ^ 2, "not at the rate of its window")
+      unsent[$1 " " $4] -= $5
+      free_from = $3
+    }
+    END {
+      for (key in unsent) expect(unsent[key] == 0, "the wrong amount in window " key)
+      exit failed
+    }' parts with_commands
+}
+
 # Usage: try CAPACITY CODE [PRIORITIES]
 try() {
   generate "$1" "${3-}" > plan.json
@@ -130,6 +155,11 @@ try() {
   [ "$code" = "$2" ] || { echo "capacity $1: expected exit code $2, but got $code"; exit 1; }
   check_report
   replay_report
+
+  code=0
+  "$PROGRAM" --playback plan.json > with_commands || code=$?
+  [ "$code" = "$2" ] || { echo "capacity $1: --playback changed the exit code to $code"; exit 1; }
+  check_commands
 }
 
 try 50000000 0
