@@ -54,6 +54,27 @@ period  start  end  camera  radar
      2     10   20      10      0
 ```
 
+## Playback commands
+With `--playback`, the report ends with one more table, and nothing else changes.
+
+```text
+Playback commands
+window     start       end  recorder  blocks
+     1  1000.000  1600.000    camera     300
+     2  3000.000  3800.000    camera     800
+     2  3800.000  4000.000     radar     200
+```
+
+A row tells the probe to send that many blocks from that recorder, at the window's rate and without a pause. Windows are numbered from 1 in order of time, including those that send nothing. Times are worked out exactly, and rounded down to three decimals.
+
+A recorder's amounts in a window are gathered into one row, and the rows run back to back from the window's start. The most important recorder goes first, and those that share a priority go as listed.
+
+**A window is laid out differently if that would break the plan,** by sending a block before the period that records it, changing the printed losses, or taking a recorder above its printed highest fill. That's common when instruments record during a window.
+1. The same rows are tried with pauses, so that each waits for a whole second from which it won't overtake its recording.
+2. If that doesn't fit, or still breaks the plan, the window is cut into runs of periods, and each run is gathered by itself, with those pauses. A single period's pauses are cut short if they don't fit. A recorder may then have several rows, or follow a less important one. The rows aren't always the fewest possible.
+
+Like the amounts, commands are judged at the ends of periods. Inside one, a row can still be ahead of its recording, or a waiting recorder over its capacity (see [NOTES.md](NOTES.md)).
+
 ## The observation plan
 It's a JSON file like [examples/flyby.json](examples/flyby.json), or `-` for standard input. Times are in seconds, and rates in bits a second.
 
@@ -76,7 +97,7 @@ The proofs start from the plan as it's decoded from JSON, and count whole blocks
 - The table of amounts has a row for just those periods that can carry a block, in order, with each recorder's amount under its name. The proof stops at that table's cells.
 - Unless the output can't be written, the report is printed whole, and the exit code is then 0 if the new plan loses nothing, and 1 if it loses anything. A plan that's refused gets no report, and the code 2.
 
-**Checked on every run.** The C module and the new planner aren't proved. The volumes are checked against the observation plan, both plans go through the replay, the old one is checked against its rule, and the new one comes with minimum cuts as evidence. The command panics, and prints no plan, if a check fails. It's proved that if they pass:
+**Checked on every run.** The C module and the new planner aren't proved. The volumes are checked against the observation plan, both plans go through the replay, the old one is checked against its rule, the new one comes with minimum cuts as evidence, and any playback commands are checked against its replay. The command panics, and prints no plan, if a check fails. It's proved that if they pass:
 - Time is cut just where an observation or a window starts or ends. A period in a window can carry just the whole blocks that fit in its own seconds.
 - In all of a window's periods together, the new plan sends no more bits than the window can carry, and it sends nothing outside a window.
 - Each recorder's blocks add up to what it held at the start and what the observations that name it produce. Each block arrives in the period in which its last bit is recorded, and isn't sent in an earlier one.
@@ -87,12 +108,15 @@ The proofs start from the plan as it's decoded from JSON, and count whole blocks
 - If loss is called unavoidable in a period, every plan has lost a block by the end of it, and some plan loses none sooner. With a single priority, the new one loses none sooner.
 - The period given for the new plan's own first loss is the right one, and no plan that's as good by aim 1 gets through it.
 - No plan that's as good by aims 1 and 2, and by the more important priorities' fills, gives a priority a lower fill.
+- In each window, the commands send just as many blocks from each recorder as the new plan does there. Each lies inside its window and lasts just as long as its blocks take, and no two overlap.
+- At the end of each of a window's periods, the commands have sent nothing that's lost or not yet recorded. No recorder is above its highest fill, and one that loses blocks then is full, just as in the replay. These proofs stop at the commands' exact times, before they're written as a table.
 
 **Only tested**
 - That the C module always passes those checks. Its volumes are compared with a plain reading of drawn JSON plans, with numbers up to 32 bits. Both they and its fullest-first rule are also compared with models that count single bits and blocks.
 - That the new planner always passes them, on drawn timelines with up to 16 recorders. It's compared with an exhaustive search on small ones with up to 4, by all three aims.
 - That the new plan leaves none of a period's capacity unused while there's data to send.
-- Its speed, on long and wide plans with short and long windows, and on a year with all nine priorities.
+- That the commands always pass their check, and are gathered back to back, in order of priority, unless that breaks the plan. So are their table and its rounding, and that `--playback` changes nothing else. Tests carry out the printed commands on drawn plans, and check their amounts and times on a year's. The length of a pause, and where a window is cut, are only tested by examples.
+- The program's speed, on long and wide plans with short and long windows, and on a year with all nine priorities.
 - Reading the file, decoding its JSON, and refusing overlapping windows or too many blocks. So is that every valid plan is accepted.
 - The rest of the report: its opening lines, the replays' tables, the tables by priority and of losses, which plan each table shows, and the layout. Tests carry out the printed amounts recorder by recorder, on drawn plans with up to 7 recorders and on a year's plans with 12. On the drawn ones they check every other cell too.
 
@@ -101,4 +125,5 @@ The proofs start from the plan as it's decoded from JSON, and count whole blocks
 - src/network.stet builds the flow network, src/draft.stet gives it a flow to start from, and src/planner.stet searches with it. src/allowance.stet finds how much each priority has to lose, and src/triage.stet chooses the blocks.
 - src/plan.stet defines an observation plan's volumes, and src/rules.stet what a schedule does with them. src/plan_rules.stet joins the two, to give the spec's rules in seconds, bits and names. src/aims.stet defines the aims by priority.
 - src/volumes.stet, src/replay.stet, src/old_plan.stet, src/bottleneck.stet, src/priority_checks.stet and src/best_plan.stet are the checks.
-- src/sample_plans.tests draws observation plans, and src/printed_report.tests carries out their reports.
+- src/playback.stet lays out the commands, src/command_rules.stet says what they have to do, and src/command_checks.stet checks that they do.
+- src/sample_plans.tests draws observation plans, and src/printed_report.tests and src/printed_commands.tests carry out their reports.
