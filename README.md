@@ -73,7 +73,7 @@ A recorder's amounts in a window are gathered into one row, and the rows run bac
 1. The same rows are tried with pauses, so that each waits for a whole second from which it won't overtake its recording.
 2. If that doesn't fit, or still breaks the plan, the window is cut into runs of periods, and each run is gathered by itself, with those pauses. A single period's pauses are cut short if they don't fit. A recorder may then have several rows, or follow a less important one. The rows aren't always the fewest possible.
 
-Like the amounts, commands are judged at the ends of periods. Inside one, a row can still be ahead of its recording, or a waiting recorder over its capacity (see [NOTES.md](NOTES.md)).
+Like the amounts, commands are judged at the ends of periods. **Inside one, a row can ask for blocks that aren't recorded yet, and a waiting recorder can overflow and lose blocks that the report doesn't show.** [REVIEWS.md](REVIEWS.md) has examples, and it's an open question in [NOTES.md](NOTES.md).
 
 ## The observation plan
 It's a JSON file like [examples/flyby.json](examples/flyby.json), or `-` for standard input. Times are in seconds, and rates in bits a second.
@@ -88,34 +88,37 @@ It's a JSON file like [examples/flyby.json](examples/flyby.json), or `-` for sta
 Numbers are whole, and at most 4,294,967,295. That's also the most blocks that a plan can produce in all, or a period can carry. Time and memory roughly follow the number of periods times the number of recorders. A year for 12 recorders, each with a daily observation, takes under a second with one priority, and up to about 3 with all nine. Ten years take about 5 and 35.
 
 ## What's proved, checked and tested
-The proofs start from the plan as it's decoded from JSON, and count whole blocks at the ends of periods (see [NOTES.md](NOTES.md)). So "no plan" and "every plan" below leave out any that splits a block between periods, and nothing is proved about the order of events inside a period. They're about runs that finish, and don't rule out a panic.
+The proofs start from the observation plan as it's decoded from JSON. They're about runs that finish, and don't rule out a panic. "No plan" and "every plan" below leave out any that splits a block between periods.
+
+The proofs only look at the ends of periods, as if a recorder had room for anything in between. So a probe that follows the playback commands can get fuller, and lose more, than the report says.
 
 **Proved**
 - The replay counts every block exactly once, as sent, stored or lost.
-- It accepts a complete plan if, and only if, nothing is sent beyond a period's capacity, before it's recorded or after it's lost.
-- A replay's highest fill is a level that some recorder reached, and that none went above. It's 0 if nothing is ever stored. Writing it as a percentage is only tested.
+- The replay accepts a plan's amounts if, and only if, nothing is sent beyond a period's capacity, before it's recorded or after it's lost.
+- A replay's highest fill is a level that some recorder reached, and that none went above. It's 0 if nothing is stored at the start, or at the end of any period. Writing it as a percentage is only tested.
 - The table of amounts has a row for just those periods that can carry a block, in order, with each recorder's amount under its name. The proof stops at that table's cells.
-- Unless the output can't be written, the report is printed whole, and the exit code is then 0 if the new plan loses nothing, and 1 if it loses anything. A plan that's refused gets no report, and the code 2.
+- Unless the output can't be written, the report is printed whole, and the exit code is then 0 if the new plan loses nothing, and 1 if it loses anything. An observation plan that's refused gets no report, and the code 2.
 
 **Checked on every run.** The C module and the new planner aren't proved. The volumes are checked against the observation plan, both plans go through the replay, the old one is checked against its rule, the new one comes with minimum cuts as evidence, and any playback commands are checked against its replay. The command panics, and prints no plan, if a check fails. It's proved that if they pass:
 - Time is cut just where an observation or a window starts or ends. A period in a window can carry just the whole blocks that fit in its own seconds.
 - In all of a window's periods together, the new plan sends no more bits than the window can carry, and it sends nothing outside a window.
 - Each recorder's blocks add up to what it held at the start and what the observations that name it produce. Each block arrives in the period in which its last bit is recorded, and isn't sent in an earlier one.
-- The old plan's accounts are those of the C module's schedule for these same volumes. In each period that schedule sends all that it can, and each recorder that sends was, before its last block, at least as full as the others are left. A tie goes to the first.
+- The old plan that's replayed is the C module's, for these same volumes. In each period it sends all that it can, always from the fullest recorder. A tie goes to the one that's listed first.
 - No plan loses fewer blocks than the new one, so it never loses more than the old one.
-- If it loses nothing, no plan without loss has a lower highest fill level.
+- If the new plan loses nothing, no plan without loss has a lower highest fill level.
 - No plan loses fewer blocks of one priority without losing more of a more important one.
 - If loss is called unavoidable in a period, every plan has lost a block by the end of it, and some plan loses none sooner. With a single priority, the new one loses none sooner.
-- The period given for the new plan's own first loss is the right one, and no plan that's as good by aim 1 gets through it.
-- No plan that's as good by aims 1 and 2, and by the more important priorities' fills, gives a priority a lower fill.
+- The period given for the new plan's own first loss is the right one, and no plan that loses as little of each priority starts losing later.
+- No plan lowers a priority's fill without raising a more important one's, or doing worse by aim 1 or 2 under [Priorities](#priorities).
 - In each window, the commands send just as many blocks from each recorder as the new plan does there. Each lies inside its window and lasts just as long as its blocks take, and no two overlap.
-- At the end of each of a window's periods, the commands have sent nothing that's lost or not yet recorded. No recorder is above its highest fill, and one that loses blocks then is full, just as in the replay. These proofs stop at the commands' exact times, before they're written as a table.
+- By the end of each of a window's periods, the commands have sent nothing that isn't recorded yet, or that the replay counts as lost. No recorder is then above its highest fill, and one that loses blocks in that period is full, just as in the replay. These proofs stop at the commands' exact times, before they're written as a table.
 
 **Only tested**
 - That the C module always passes those checks. Its volumes are compared with a plain reading of drawn JSON plans, with numbers up to 32 bits. Both they and its fullest-first rule are also compared with models that count single bits and blocks.
 - That the new planner always passes them, on drawn timelines with up to 16 recorders. It's compared with an exhaustive search on small ones with up to 4, by all three aims.
 - That the new plan leaves none of a period's capacity unused while there's data to send.
-- That the commands always pass their check, and are gathered back to back, in order of priority, unless that breaks the plan. So are their table and its rounding, and that `--playback` changes nothing else. Tests carry out the printed commands on drawn plans, and check their amounts and times on a year's. The length of a pause, and where a window is cut, are only tested by examples.
+- That the commands always pass their check, and are gathered back to back, in order of priority, unless that breaks the plan. Tests carry out the printed commands on drawn plans, and check their amounts and times on a year's. The length of a pause, and where a window is cut, are only tested by examples.
+- The commands' table and its rounding, and that `--playback` changes nothing else.
 - The program's speed, on long and wide plans with short and long windows, and on a year with all nine priorities.
 - Reading the file, decoding its JSON, and refusing overlapping windows or too many blocks. So is that every valid plan is accepted.
 - The rest of the report: its opening lines, the replays' tables, the tables by priority and of losses, which plan each table shows, and the layout. Tests carry out the printed amounts recorder by recorder, on drawn plans with up to 7 recorders and on a year's plans with 12. On the drawn ones they check every other cell too.
