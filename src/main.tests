@@ -786,3 +786,29 @@ test "a command that's only ahead of its recording inside a period isn't moved" 
 
     """
 }
+
+test "a name that's empty, padded or has a control character is refused, and is shown" {
+  (first, second, shown) = each(
+    ("cam", " cam", `" cam"`),
+    ("cam ", "cam", `"cam "`),
+    ("radar", `a\tb`, `"a\x09b"`),
+    (`a\nb`, `a\tb`, `"a\x0ab"`),
+    ("radar", "", `""`),
+  )
+
+  plan = """
+    \{
+      "block_bits": 8,
+      "recorders": [
+        \{"name": "{first}", "capacity": 10, "stored": 2},
+        \{"name": "{second}", "capacity": 10, "stored": 2}
+      ],
+      "observations": [],
+      "windows": [\{"start": 0, "end": 10, "rate": 8}]
+    }
+    """
+
+  exit_code = if each(true, false) { run_playback_on(plan) } else { run_on(plan) }
+  expect exit_code == 2 and Stdout.out == ""
+  expect Log.lines.size == 1 and Log.lines[0].contains("name {shown}")
+}
