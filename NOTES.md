@@ -28,7 +28,8 @@
 - The old rule chooses again for every block, and ignores priorities. It counts what the current period records, and a tie goes to the recorder that's listed first.
 - Observations and windows can be listed in any order. Observations that overlap add up, even on one recorder. Windows may touch, but a plan in which they overlap is refused.
 - A plan is refused if it has an unknown field, or two recorders with the same name.
-- A recorder can have any name, even a blank one or "(all)". A replay's total is always its last row.
+- In a name, a space is U+0020 alone, and the control characters are U+0000 to U+001F and U+007F to U+009F.
+- A recorder can be named "(all)". A replay's total is always its last row.
 - The new plan leaves none of a period's capacity unused while a recorder holds a block.
 - Fill levels are compared exactly, but printed rounded down, so 100.0% always means full.
 - Recorders that share a priority are judged together, so any one of them may get fuller, or lose more, than under the old rule.

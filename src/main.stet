@@ -4,7 +4,7 @@ import json
 import ./best_plan
 import ./command_rules { is_playback_of }
 import ./comparison { compare, is_comparison_of }
-import ./plan { Plan, are_volumes_of, has_clear_names }
+import ./plan { Plan, are_volumes_of, has_clear_names, has_printable_names }
 import ./plan_file
 import ./plan_rules { keeps_to_plan, possible_schedules_keep_to_plan }
 import ./playback
@@ -27,6 +27,7 @@ const exit_output_lost = 3
 claim before report.render(timeline, plans, commands) {
   is_comparison_of(plans, timeline) and any json.decode_strict<Plan>(_) returned plan {
     has_clear_names(plan)
+      and has_printable_names(plan)
       and are_volumes_of(timeline, plan)
       and keeps_to_plan(plan, timeline, plans.new_plan.schedule)
       and (if commands is some(windows) {

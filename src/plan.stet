@@ -109,6 +109,17 @@ pub spec fn has_clear_names(plan: Plan) -> Bool {
     }
 }
 
+// Whether each name shows in a table, which pads it with spaces and can't print control characters.
+pub spec fn has_printable_names(plan: Plan) -> Bool {
+  every recorder in plan.recorders {
+    name = recorder.name
+    name.size > 0
+      and name[0] != ' '
+      and name[name.size - 1] != ' '
+      and every c in name.char_list() { 0x20 <= Int(c) < 0x7f or 0xa0 <= Int(c) }
+  }
+}
+
 pub spec fn has_windows_apart(plan: Plan) -> Bool {
   in_order = plan.windows_in_order()
   every at in 1..in_order.size { in_order[at - 1].end <= in_order[at].start }

@@ -1,7 +1,7 @@
 // Reads an observation plan from JSON, and has the C module turn it into volumes.
 import json
 import ./legacy { Legacy, Observation, Span }
-import ./plan { Plan, are_volumes_of, has_clear_names, has_windows_apart }
+import ./plan { Plan, are_volumes_of, has_clear_names, has_printable_names, has_windows_apart }
 import ./timeline { Timeline, max_blocks }
 import ./volumes
 
@@ -28,6 +28,7 @@ pub fn parse(source: [u8]) -> (Plan, Timeline) {
       text == source
         and result.0 == plan
         and has_clear_names(plan)
+        and has_printable_names(plan)
         and has_windows_apart(plan)
         and are_volumes_of(result.1, plan)
     }
