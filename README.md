@@ -85,6 +85,8 @@ It's a JSON file like [examples/flyby.json](examples/flyby.json), or `-` for sta
 | `observations` | Each has its `recorder`'s name, a `start`, an `end` and a `rate`. |
 | `windows` | Each has a `start`, an `end` and a `rate`. |
 
+A plan is refused if a recorder's name is empty, begins or ends with a space, or has a control character. Other names can still look alike, such as two that differ by a no-break space or an invisible mark, or by a Latin and a Cyrillic "a".
+
 Numbers are whole, and at most 4,294,967,295. That's also the most blocks that a plan can produce in all, or a period can carry. Time and memory roughly follow the number of periods times the number of recorders. A year for 12 recorders, each with a daily observation, takes under a second with one priority, and up to about 3 with all nine. Ten years take about 5 and 35.
 
 ## What's proved, checked and tested
@@ -97,6 +99,7 @@ The proofs only look at the ends of periods, as if a recorder had room for anyth
 - The replay accepts a plan's amounts if, and only if, nothing is sent beyond a period's capacity, before it's recorded or after it's lost.
 - A replay's highest fill is a level that some recorder reached, and that none went above. It's 0 if nothing is stored at the start, or at the end of any period. Writing it as a percentage is only tested.
 - The table of amounts has a row for just those periods that can carry a block, in order, with each recorder's amount under its name. The proof stops at that table's cells.
+- No report is printed for a plan with a name that's empty, begins or ends with a space, or has a control character.
 - Unless the output can't be written, the report is printed whole, and the exit code is then 0 if the new plan loses nothing, and 1 if it loses anything. An observation plan that's refused gets no report, and the code 2.
 
 **Checked on every run.** The C module and the new planner aren't proved. The volumes are checked against the observation plan, both plans go through the replay, the old one is checked against its rule, the new one comes with minimum cuts as evidence, and any playback commands are checked against its replay. The command panics, and prints no plan, if a check fails. It's proved that if they pass:

@@ -6,6 +6,7 @@ import ./timeline { Timeline, max_blocks }
 import ./volumes
 
 pub type Mistake =
+  | unprintable_name(Text)
   | repeated_recorder(Text)
   | unknown_recorder(Text)
   | windows_overlap(at: u32)
@@ -14,6 +15,8 @@ pub type Mistake =
 pub Mistake is Shown {
   fn text(self) -> LogLine {
     match self {
+      :unprintable_name(name) =>
+        "the name {name} is empty, begins or ends with a space, or has a control character"
       :repeated_recorder(name) => "two recorders are named {name}"
       :unknown_recorder(name) => "there's no recorder named {name}"
       :windows_overlap(at) => "two windows overlap at {at} s"
@@ -35,6 +38,7 @@ pub fn parse(source: [u8]) -> (Plan, Timeline) {
   }
 
   plan = json.decode_strict<Plan>(source)
+  check_printable(plan)
   observations = resolve_names(plan)
   check_apart(plan)
   periods = Legacy.volumes(plan.block_bits, plan.recorders, observations, plan.windows) catch _ {
@@ -44,6 +48,19 @@ pub fn parse(source: [u8]) -> (Plan, Timeline) {
   timeline = Timeline { recorders: plan.recorders, periods }
   if not volumes.match_plan(timeline, plan) { panic("the volumes don't match the plan") }
   (plan, timeline)
+}
+
+// A command has only the name to say which recorder it means.
+fn check_printable(plan: Plan) {
+  claim succeeds == has_printable_names(plan)
+
+  for recorder in plan.recorders {
+    name = recorder.name
+    has_control = name.char_list().any(c => c is '\u{0}'..='\u{1f}' | '\u{7f}'..='\u{9f}')
+    if name.is_empty() or name.starts_with(" ") or name.ends_with(" ") or has_control {
+      fail Mistake.unprintable_name(name)
+    }
+  }
 }
 
 fn resolve_names(plan: Plan) -> List<Observation> {

@@ -41,6 +41,16 @@ test "a plan that contradicts itself is refused" {
   expect parse_with(`"rate": 16`, `"rate": 4294967295`) fails Mistake.too_many_blocks
 }
 
+test "a name can't have any control character" {
+  code = each(0, 0x1f, 0x7f, 0x85, 0x9f)
+  expect parse_with("camera", "a\\u{code.hex(4)}b") fails Mistake.unprintable_name(_)
+}
+
+test "other names are accepted, even odd ones" {
+  name = each("wide  camera", "(all)", "~", "камера", "\u{a0}radar", "radar\u{200b}")
+  expect parse_with("camera", name).recorders[0].name == name
+}
+
 test "numbers out of range and unknown fields are refused" {
   (before, after) = each(
     (`"block_bits": 8`, `"block_bits": 0`),
