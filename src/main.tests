@@ -769,8 +769,95 @@ fn expect_right_commands(plan: Plan) {
   check_commands(plan, printed, playback_table(to_json(plan), exit_code))
 }
 
-// This is the example in NOTES.md's open question.
-test "a command that's only ahead of its recording inside a period isn't moved" {
+// In the next tests, what matters happens inside a period.
+
+test "a small recorder is played back each time that it fills" {
+  plan = """
+    \{
+      "block_bits": 8,
+      "recorders": [\{"name": "a", "capacity": 20}],
+      "observations": [\{"recorder": "a", "start": 10, "end": 110, "rate": 8}],
+      "windows": [\{"start": 0, "end": 200, "rate": 80}]
+    }
+    """
+
+  expect playback_table(plan, exit_code: 0) == """
+    window    start      end  recorder  blocks
+         1   30.000   32.200         a      22
+         1   52.000   54.200         a      22
+         1   74.000   76.200         a      22
+         1   96.000   98.200         a      22
+         1  108.800  110.000         a      12
+
+    """
+}
+
+test "a recorder doesn't overflow while it waits its turn" {
+  plan = """
+    \{
+      "block_bits": 8,
+      "recorders": [
+        \{"name": "a", "capacity": 1000, "stored": 900},
+        \{"name": "b", "capacity": 100, "stored": 80}
+      ],
+      "observations": [\{"recorder": "b", "start": 0, "end": 100, "rate": 8}],
+      "windows": [\{"start": 0, "end": 100, "rate": 80}]
+    }
+    """
+
+  expect playback_table(plan, exit_code: 0) == """
+    window   start      end  recorder  blocks
+         1   0.000    8.800         b      88
+         1   8.800   91.500         a     827
+         1  91.500  100.000         b      85
+
+    """
+}
+
+test "a window that's rearranged loses nothing by it" {
+  plan = """
+    \{
+      "block_bits": 8,
+      "recorders": [
+        \{"name": "a", "capacity": 100, "stored": 100, "priority": 1},
+        \{"name": "b", "capacity": 60, "stored": 50, "priority": 2},
+        \{"name": "c", "capacity": 10000, "stored": 100, "priority": 9}
+      ],
+      "observations": [
+        \{"recorder": "c", "start": 0, "end": 10, "rate": 80},
+        \{"recorder": "b", "start": 10, "end": 30, "rate": 40}
+      ],
+      "windows": [\{"start": 0, "end": 30, "rate": 80}]
+    }
+    """
+
+  expect playback_table(plan, exit_code: 0) == """
+    window   start     end  recorder  blocks
+         1   0.000  10.000         c     100
+         1  10.000  20.000         b     100
+         1  20.000  30.000         a     100
+
+    """
+}
+
+test "a command waits until it won't overtake its recording" {
+  plan = """
+    \{
+      "block_bits": 8,
+      "recorders": [\{"name": "camera", "capacity": 500}],
+      "observations": [\{"recorder": "camera", "start": 0, "end": 100, "rate": 8}],
+      "windows": [\{"start": 0, "end": 200, "rate": 80}]
+    }
+    """
+
+  expect playback_table(plan, exit_code: 0) == """
+    window   start      end  recorder  blocks
+         1  90.000  100.000    camera     100
+
+    """
+}
+
+test "it waits even if its window is a single period" {
   plan = """
     \{
       "block_bits": 8,
@@ -781,8 +868,91 @@ test "a command that's only ahead of its recording inside a period isn't moved" 
     """
 
   expect playback_table(plan, exit_code: 0) == """
-    window  start     end  recorder  blocks
-         1  0.000  10.000    camera     100
+    window   start      end  recorder  blocks
+         1  90.000  100.000    camera     100
+
+    """
+}
+
+test "only the command that would overtake its recording waits" {
+  plan = """
+    \{
+      "block_bits": 8,
+      "recorders": [
+        \{"name": "wide camera", "capacity": 40, "stored": 30, "priority": 1},
+        \{"name": "radar", "capacity": 500}
+      ],
+      "observations": [\{"recorder": "radar", "start": 0, "end": 100, "rate": 8}],
+      "windows": [\{"start": 0, "end": 200, "rate": 32}]
+    }
+    """
+
+  expect playback_table(plan, exit_code: 0) == """
+    window   start      end     recorder  blocks
+         1   0.000    7.500  wide camera      30
+         1  75.000  100.000        radar     100
+
+    """
+}
+
+test "a recorder that's just full when its turn comes isn't moved" {
+  plan = """
+    \{
+      "block_bits": 8,
+      "recorders": [
+        \{"name": "camera", "capacity": 100, "stored": 100, "priority": 1},
+        \{"name": "radar", "capacity": 80, "stored": 60}
+      ],
+      "observations": [\{"recorder": "radar", "start": 0, "end": 20, "rate": 16}],
+      "windows": [\{"start": 0, "end": 20, "rate": 80}]
+    }
+    """
+
+  expect playback_table(plan, exit_code: 0) == """
+    window   start     end  recorder  blocks
+         1   0.000  10.000    camera     100
+         1  10.000  20.000     radar     100
+
+    """
+}
+
+test "a command waits for its recording after a loss too" {
+  plan = """
+    \{
+      "block_bits": 8,
+      "recorders": [\{"name": "camera", "capacity": 20}],
+      "observations": [
+        \{"recorder": "camera", "start": 0, "end": 10, "rate": 24},
+        \{"recorder": "camera", "start": 30, "end": 40, "rate": 8}
+      ],
+      "windows": [\{"start": 10, "end": 20, "rate": 16}, \{"start": 30, "end": 40, "rate": 40}]
+    }
+    """
+
+  expect playback_table(plan, exit_code: 1) == """
+    window   start     end  recorder  blocks
+         1  10.000  20.000    camera      20
+         2  38.000  40.000    camera      10
+
+    """
+}
+
+test "a window that would need too many commands gets a warning" {
+  plan = """
+    \{
+      "block_bits": 8,
+      "recorders": [\{"name": "camera", "capacity": 1, "stored": 1}],
+      "observations": [\{"recorder": "camera", "start": 100, "end": 200, "rate": 8000}],
+      "windows": [\{"start": 0, "end": 10, "rate": 8}, \{"start": 100, "end": 200, "rate": 80000}]
+    }
+    """
+
+  expect playback_table(plan, exit_code: 0) == """
+    window    start      end  recorder  blocks
+         1    0.000    1.000    camera       1
+         2  100.000  110.000    camera  100000
+
+    Warning: the commands for window 2 can lose blocks or run ahead of a recording.
 
     """
 }
