@@ -1,8 +1,7 @@
 # Notes
 
 ## Open questions about the spec
-- **Are more rows, and pauses, acceptable where gathered playback commands would break a rule?** One row for each recorder, back to back from the window's start, can send blocks before they're recorded (rule 2), or leave a recorder to fill up or overflow while it waits (rules 4 to 8). Those rules win, so just those windows are laid out differently, as README.md describes. The alternative is to plan for one row each from the start, which would change the amounts and could lose more.
-- **Can the probe wait for a block that's still being recorded?** A block may be sent in the period that records it, so commands are judged at the ends of periods, as amounts are. If a window and an observation both run from 0 s to 100 s, and the link is ten times as fast, the row is from 0 s to 10 s, when only a tenth of its blocks exist. A recorder can also be over its capacity in the middle of a period. Ruling those out needs a stricter rule for the amounts too.
+- **Should a fraction of a block that's lost in one window count in the next?** A window is judged by itself, from the levels that the replay gives at its start. Inside it, such a fraction stays lost, and leaves that much less margin for running ahead. Carrying it on to later windows would make a warning depend on other windows' rows.
 
 ## Rules that must always hold
 1. Every block produced is counted exactly once, as sent, stored or lost.
@@ -16,6 +15,8 @@
 9. In each window, the playback commands send just as many blocks from each recorder as the printed amounts give it there.
 10. Every command lies inside its window, and no two overlap.
 11. Carrying out the commands sends no block before the period that records it, loses just the printed losses, and takes no recorder above its printed highest fill.
+12. Unless a warning names its window, no command ever gets a whole block ahead of its recording, and no recorder loses a whole block beyond its printed loss in any period.
+13. No warning names a window whose printed commands keep rule 12.
 
 ## Other rules
 - The old module is the one in legacy/.

@@ -3,7 +3,7 @@ import ./legacy { BlockBits, Span }
 import ./plan { NamedObservation }
 import ./printed_commands { check_commands }
 import ./printed_report { follow_old_rule, follow_table, read_report, unavoidable_loss }
-import ./sample_plans { SamplePlan, plain_periods, to_json }
+import ./sample_plans { SamplePlan, busy_plan, plain_periods, to_json }
 import ./timeline { Recorder }
 
 const flyby: Str = embed "../examples/flyby.json"
@@ -738,6 +738,11 @@ test "the commands keep the rules, and are back to back unless that breaks one" 
   sample: SamplePlan,
 ) {
   expect_right_commands(sample.plan())
+}
+
+test "the commands are safe when recorders record all through their windows" (seed: u64) {
+  expect_right_commands(busy_plan(seed))
+  expect not Stdout.out.contains("Warning")
 }
 
 type FewTimes = List<u32> where it.size <= 6

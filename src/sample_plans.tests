@@ -1,5 +1,6 @@
 // Observation plans for the other tests, and a plain reading of them that shares no code with the
 // program.
+import random
 import ./legacy { Span }
 import ./plan { NamedObservation, Plan }
 import ./samples { RecorderCount, SamplePriorities, SampleRecorder, most_recorders }
@@ -78,6 +79,35 @@ fn SamplePlan.span_after(self, time: u32, span: SampleSpan) -> Span {
     end: start + (span.extra_length + 1) * @scale.seconds,
     rate: span.rate * @scale.rate,
   }
+}
+
+// Small recorders, often full or empty, whose observations overlap each other and two windows. No
+// period carries more than 1,000 blocks, so none can need too many commands.
+pub fn busy_plan(seed: u64) -> Plan {
+  var rng = random.new(seed)
+  recorders = List.filled_by(1 + rng.below(5), r => {
+    capacity = 1 + rng.below(20)
+    stored = [0, capacity, rng.below(capacity)][rng.below(3)]
+    Recorder { name: names[r], capacity, stored, priority: 1 + rng.below(3) }
+  })
+
+  observations = List.filled_by(1 + rng.below(7), _ => {
+    start = u32(rng.below(30))
+    NamedObservation {
+      recorder: names[rng.below(recorders.size)],
+      start,
+      end: start + u32(1 + rng.below(25)),
+      rate: u32(rng.below(13)),
+    }
+  })
+
+  middle = u32(1 + rng.below(30))
+  windows: List<Span> = [
+    Span { start: 0, end: middle, rate: u32(1 + rng.below(30)) },
+    Span { start: middle + u32(rng.below(5)), end: middle + 25, rate: u32(1 + rng.below(30)) },
+  ]
+
+  Plan { block_bits: BlockUnits(1 + rng.below(12)), recorders, observations, windows }
 }
 
 // Writes the plan as README.md describes it.
