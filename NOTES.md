@@ -24,6 +24,7 @@
 - A block may be sent in the period that records it, even if it's only finished as the window closes. Levels are judged at the start of the plan and at the ends of periods.
 - In the amounts, a block's transmission never straddles two periods, so a window whose periods are all shorter than a block carries nothing.
 - A playback command doesn't pause at the end of a period. A block that's partly sent then must have been recorded, and still takes up room.
+- A pause always ends on a whole millisecond, so that rounding can't make the probe resume early.
 - An observation's last block is padded, and counts as a whole one. A block belongs to the period in which its last bit is recorded, and takes no room before then.
 - A full recorder loses the blocks that arrive, and keeps those that it has. So a priority that loses anything has a fill of 100%.
 - The old rule chooses again for every block, and ignores priorities. It counts what the current period records, and a tie goes to the recorder that's listed first.

@@ -2,9 +2,9 @@
 // can break rules that the schedule keeps.
 import ./command_rules {
   all_is_sent_by_the_end, amount_during, amounts_outside_are_left_out, are_commands_for,
-  are_in_order, bits_from, keep_to_replay, lie_inside,
+  are_in_order, keep_to_replay, length_of, lie_inside, start_as_printed, tick_of, ticks_from,
 }
-import ./commands { Command, Ticks, ticks_at }
+import ./commands { Command, Ticks, ticks_at, ticks_for }
 import ./legacy { BlockBits, Span }
 import ./plan { are_consecutive }
 import ./replay { Account, are_accounts_of }
@@ -36,16 +36,20 @@ pub fn carry_out(commands: [Command], span: Span, amounts: Amounts) -> Bool {
 
 fn fit_in(commands: [Command], span: Span, amounts: Amounts) -> Bool {
   claim if result {
-    lie_inside(commands, span, amounts.block_bits) and are_in_order(commands)
+    lie_inside(commands, span, amounts.block_bits)
+      and are_in_order(commands)
+      and start_as_printed(commands, span)
   }
 
   var free_from = ticks_at(span, span.start)
   for at, command in commands {
-    invariant free_from >= span.start * span.rate and are_in_order(commands[..at])
+    invariant free_from >= tick_of(span, span.start) and are_in_order(commands[..at])
 
     Command { recorder, blocks, start, end } = command
     if recorder >= amounts.accounts.size or blocks <= 0 { return false }
-    if start < free_from or end != start + i128(blocks) * amounts.block_bits { return false }
+    if start < free_from or end != start + ticks_for(blocks, amounts.block_bits) { return false }
+    follows_pause = at == 0 or start != commands[at - 1].end
+    if follows_pause and (span.rate == 0 or start % span.rate != 0) { return false }
     free_from = end
   }
 
@@ -55,6 +59,7 @@ fn fit_in(commands: [Command], span: Span, amounts: Amounts) -> Bool {
 fn follow_replay(commands: [Command], span: Span, amounts: Amounts) -> Bool {
   proved require amounts.are_checked()
   proved require lie_inside(commands, span, amounts.block_bits), are_in_order(commands)
+  proved require start_as_printed(commands, span)
   claim if result {
     are_commands_for(commands, span, amounts.block_bits, amounts.timeline, amounts.schedule)
   }
@@ -63,14 +68,14 @@ fn follow_replay(commands: [Command], span: Span, amounts: Amounts) -> Bool {
   (from, to) = periods_during(timeline.periods, span.start, span.end)
   proof amounts_outside_are_left_out(timeline, schedule, span, 0, from)
 
-  // How many more bits each recorder has sent by the commands than by the schedule.
+  // How much more each recorder has sent by the commands than by the schedule.
   var leads = List.filled(accounts.size, i128(0)), now = span.start
   for p in from..to {
     invariant now == if p == from { span.start } else { timeline.periods[p - 1].end }
     invariant every r, lead in leads {
       lead
-        == bits_from(commands, r, now * span.rate)
-          - amount_during(timeline, schedule, span, r, p) * block_bits
+        == ticks_from(commands, r, tick_of(span, now))
+          - length_of(amount_during(timeline, schedule, span, r, p), block_bits)
     }
 
     invariant every r in 0..accounts.size {
@@ -80,14 +85,14 @@ fn follow_replay(commands: [Command], span: Span, amounts: Amounts) -> Bool {
     }
 
     end = timeline.periods[p].end
-    add_bits(edit leads, commands, ticks_at(span, now), ticks_at(span, end))
+    add_ticks(edit leads, commands, ticks_at(span, now), ticks_at(span, end))
     now = end
     for r, account in accounts {
       invariant every done in 0..r {
         keep_to_replay(commands, span, block_bits, timeline, schedule, done, p)
       }
 
-      leads[r] -= i128(schedule.sent[p][r]) * block_bits
+      leads[r] -= ticks_for(schedule.sent[p][r], block_bits)
       if not is_harmless(leads[r], account, p, block_bits) { return false }
       proof blocks_are_conserved(timeline, schedule, r, p + 1)
     }
@@ -98,13 +103,13 @@ fn follow_replay(commands: [Command], span: Span, amounts: Amounts) -> Bool {
   now == span.end and leads.all(lead => lead == 0)
 }
 
-// Adds the bits that each recorder sends between two times to its total.
-fn add_bits(edit totals: List<i128>, commands: [Command], start: Ticks, end: Ticks) {
+// Adds what each recorder sends between two times to its total.
+fn add_ticks(edit totals: List<i128>, commands: [Command], start: Ticks, end: Ticks) {
   proved require are_in_order(commands), every command in commands { command.start < command.end }
   proved require start <= end
   claim totals.size == (old totals).size
   claim every r, total in totals {
-    total == (old totals)[r] + bits_from(commands, r, end) - bits_from(commands, r, start)
+    total == (old totals)[r] + ticks_from(commands, r, end) - ticks_from(commands, r, start)
   }
 
   from = commands.partition_point(command => command.end <= start)
@@ -115,9 +120,9 @@ fn add_bits(edit totals: List<i128>, commands: [Command], start: Ticks, end: Tic
   }
 }
 
-// Whether a recorder can be this many bits ahead of the schedule when period p ends.
+// Whether a recorder can be this far ahead of the schedule when period p ends.
 fn is_harmless(lead: i128, account: Account, p: Size, block_bits: BlockBits) -> Bool {
-  held = i128(account.levels[p]) * block_bits - lead
-  has_same_loss = account.losses[p] == 0 or lead < block_bits
-  0 <= held <= i128(account.peak) * block_bits and has_same_loss
+  held = ticks_for(account.levels[p], block_bits) - lead
+  has_same_loss = account.losses[p] == 0 or lead < ticks_for(1, block_bits)
+  0 <= held <= ticks_for(account.peak, block_bits) and has_same_loss
 }

@@ -2,15 +2,20 @@ import ./replay { replay }
 import ./samples { timeline_of }
 import ./timeline { Blocks }
 
-// Each command is a recorder, its blocks and its start. A block takes 10 ticks, and a period 40.
-fn accepts(timeline: Timeline, sent: List<List<Blocks>>, rows: [(Size, Int, Int)]) -> Bool {
+// Each command is a recorder, its blocks and its start, in bits. A block has 10, and a period 40.
+fn accepts(
+  timeline: Timeline,
+  sent: List<List<Blocks>>,
+  rows: [(Size, Int, Int)],
+  rate: u32 = 40,
+) -> Bool {
   schedule = Schedule { sent }
   accounts = replay(timeline, schedule)
   commands = rows.map(((recorder, blocks, start)) => {
-    Command { recorder, blocks, start, end: start + 10 * blocks }
+    Command { recorder, blocks, start: 1000 * start, end: 1000 * (start + 10 * blocks) }
   })
 
-  window = Span { start: 0, end: u32(timeline.periods.size), rate: 40 }
+  window = Span { start: 0, end: u32(timeline.periods.size), rate }
   carry_out(commands, window, Amounts { block_bits: 10, timeline, schedule, accounts })
 }
 
@@ -51,4 +56,11 @@ test "a loss can't move to another period" {
   timeline = timeline_of([3], [(4, [9]), (4, [9])])
   expect accepts(timeline, [[2], [2]], [(0, 4, 11)])
   expect not accepts(timeline, [[2], [2]], [(0, 4, 10)])
+}
+
+test "a pause has to end on a whole millisecond, but a command that follows on needn't" {
+  timeline = timeline_of([9, 9], [(3, [1, 1])])
+  expect accepts(timeline, [[1, 1]], [(0, 1, 3), (1, 1, 13)], rate: 30)
+  expect not accepts(timeline, [[1, 1]], [(0, 1, 3), (1, 1, 14)], rate: 30)
+  expect not accepts(timeline, [[1, 1]], [(0, 1, 2), (1, 1, 12)], rate: 30)
 }

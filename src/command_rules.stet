@@ -29,6 +29,7 @@ pub spec fn are_commands_for(
 ) -> Bool {
   lie_inside(commands, window, block_bits)
     and are_in_order(commands)
+    and start_as_printed(commands, window)
     and every r in 0..timeline.recorders.size {
       blocks_from(commands, r)
           == amount_during(timeline, schedule, window, r, timeline.periods.size)
@@ -43,8 +44,21 @@ pub spec fn are_commands_for(
 // Whether each command is in the window, and lasts just as long as its blocks take.
 pub spec fn lie_inside(commands: [Command], window: Span, block_bits: BlockBits) -> Bool {
   every command in commands {
-    window.start * window.rate <= command.start < command.end <= window.end * window.rate
-      and command.end - command.start == command.blocks * block_bits
+    tick_of(window, window.start) <= command.start < command.end <= tick_of(window, window.end)
+      and command.end - command.start == length_of(command.blocks, block_bits)
+  }
+}
+
+pub spec fn tick_of(window: Span, seconds: Int) -> Int { 1000 * (seconds * window.rate) }
+
+pub spec fn length_of(blocks: Int, block_bits: BlockBits) -> Int { 1000 * (blocks * block_bits) }
+
+// Whether each pause ends on a whole millisecond. Times are printed rounded down, so a probe would
+// end any other pause too soon.
+pub spec fn start_as_printed(commands: [Command], window: Span) -> Bool {
+  every at, command in commands {
+    (at > 0 and command.start == commands[at - 1].end)
+      or (window.rate > 0 and command.start % window.rate == 0)
   }
 }
 
@@ -58,8 +72,8 @@ pub spec fn blocks_from(commands: [Command], r: Int) -> Int {
   commands.sum(command => if command.recorder == r { command.blocks } else { 0 })
 }
 
-// The bits that recorder r has sent by this tick.
-pub spec fn bits_from(commands: [Command], r: Int, time: Int) -> Int {
+// How many ticks recorder r has spent sending by this time.
+pub spec fn ticks_from(commands: [Command], r: Int, time: Int) -> Int {
   commands.sum(command => progress(command, r, time))
 }
 
@@ -100,10 +114,10 @@ pub spec fn keep_to_replay(
 ) -> Bool {
   kept = produced_by(timeline, r, p + 1) - lost_by(timeline, schedule, r, p + 1)
   sent_earlier = sent_by(schedule, r, p + 1) - amount_during(timeline, schedule, window, r, p + 1)
-  held =
-    (kept - sent_earlier) * block_bits - bits_from(commands, r, end_of(timeline, p) * window.rate)
-  is_full = held > (capacity_of(timeline, r) - 1) * block_bits
-  0 <= held <= peak_by(timeline, schedule, r, timeline.periods.size) * block_bits
+  held = length_of(kept - sent_earlier, block_bits)
+    - ticks_from(commands, r, tick_of(window, end_of(timeline, p)))
+  is_full = held > length_of(capacity_of(timeline, r) - 1, block_bits)
+  0 <= held <= length_of(peak_by(timeline, schedule, r, timeline.periods.size), block_bits)
     and (lost_in(timeline, schedule, r, p) == 0 or is_full)
 }
 
@@ -134,7 +148,8 @@ pub proof fn amounts_outside_are_left_out(
 pub proof fn all_is_sent_by_the_end(commands: [Command], window: Span, block_bits: BlockBits) {
   require lie_inside(commands, window, block_bits)
   claim every r: Int {
-    bits_from(commands, r, window.end * window.rate) == blocks_from(commands, r) * block_bits
+    ticks_from(commands, r, tick_of(window, window.end))
+      == length_of(blocks_from(commands, r), block_bits)
   }
 
   if commands.size > 0 {

@@ -1,11 +1,14 @@
 // Timed commands for the probe.
-import ./legacy { Span }
+import ./legacy { BlockBits, Span }
 
-// A time, as its seconds multiplied by a window's rate. A tick is how long that window takes to
-// send one bit, so every block starts and ends on a whole tick.
+// A tick is how long a window takes to send a thousandth of a bit, so both a block and a
+// millisecond last a whole number of them. Data is measured in ticks too, by how long it takes to
+// send.
 pub type Ticks = i128
 
-pub fn ticks_at(window: Span, seconds: u32) -> Ticks { i128(seconds) * window.rate }
+pub fn ticks_at(window: Span, seconds: u32) -> Ticks { 1000 * (i128(seconds) * window.rate) }
+
+pub fn ticks_for(blocks: Int, block_bits: BlockBits) -> Ticks { 1000 * (i128(blocks) * block_bits) }
 
 // Sends blocks without a pause. `recorder` is a position in the list of recorders.
 pub data Command { recorder: Size, blocks: Int, start: Ticks, end: Ticks }

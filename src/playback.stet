@@ -2,7 +2,7 @@
 import ./best_plan { BestPlan }
 import ./command_checks { Amounts, carry_out }
 import ./command_rules { is_playback_of }
-import ./commands { Command, WindowCommands, ticks_at }
+import ./commands { Command, WindowCommands, ticks_at, ticks_for }
 import ./legacy { Span }
 import ./plan { Plan, are_consecutive, has_windows_apart }
 import ./replay { are_accounts_of }
@@ -53,11 +53,17 @@ fn gather(span: Span, pace: Pace, amounts: Amounts) -> List<Command> {
     var start = gathered.last()?.end else ticks_at(span, span.start)
     if pace is :with_pauses {
       ready = ready_at(r, blocks, span, amounts)
-      latest = u32((ticks_at(span, span.end) - i128(unsent) * block_bits) / span.rate)
+      latest = u32((ticks_at(span, span.end) - ticks_for(unsent, block_bits)) / ticks_at(span, 1))
       start = max(start, ticks_at(span, if to - from == 1 { min(ready, latest) } else { ready }))
     }
 
-    gathered.push(Command { recorder: r, blocks, start, end: start + i128(blocks) * block_bits })
+    gathered.push(Command {
+      recorder: r,
+      blocks,
+      start,
+      end: start + ticks_for(blocks, block_bits),
+    })
+
     unsent -= blocks
   }
 

@@ -74,7 +74,8 @@ fn back_to_back(plan: Plan, report: PrintedReport, window: Span) -> List<Sending
   sendings
 }
 
-// A printed time is rounded down, so a row starts then or when the row before ends, if that's later.
+// A printed time is rounded down, so a row starts then or when the row before ends, if that's
+// later.
 fn read_sendings(plan: Plan, window: Span, rows: [Row]) -> List<Sending> {
   var sendings = List<Sending>(), free_from: i128 = 0
   for row in rows {

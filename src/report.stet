@@ -133,7 +133,7 @@ fn commands_table(timeline: Timeline, windows: [WindowCommands]) -> Text {
 
 // Three decimals, rounded down.
 fn seconds_text(time: Ticks, rate: u32) -> Text {
-  milliseconds = Int(time * 1000 / rate)
+  milliseconds = Int(time / rate)
   "{milliseconds / 1000}.{(milliseconds % 1000).zero_pad(3)}"
 }
 
