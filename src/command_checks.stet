@@ -24,6 +24,11 @@ pub spec fn Amounts.are_checked(self) -> Bool {
   are_consecutive(@timeline.periods) and are_accounts_of(@accounts, @timeline, @schedule)
 }
 
+// The blocks that the replay has recorder r holding when period p begins.
+pub fn Amounts.level_before(self, r: Size, p: Size) -> Int {
+  if p == 0 { @timeline.recorders[r].stored } else { @accounts[r].levels[p - 1] }
+}
+
 // `span` is a window, or a run of its periods.
 pub fn carry_out(commands: [Command], span: Span, amounts: Amounts) -> Bool {
   proved require amounts.are_checked()

@@ -13,4 +13,5 @@ pub fn ticks_for(blocks: Int, block_bits: BlockBits) -> Ticks { 1000 * (i128(blo
 // Sends blocks without a pause. `recorder` is a position in the list of recorders.
 pub data Command { recorder: Size, blocks: Int, start: Ticks, end: Ticks }
 
-pub data WindowCommands { window: Span, commands: List<Command> }
+// A window that isn't safe gets a warning.
+pub data WindowCommands { window: Span, commands: List<Command>, is_safe: Bool }

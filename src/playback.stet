@@ -6,6 +6,7 @@ import ./commands { Command, WindowCommands, ticks_at, ticks_for }
 import ./legacy { Span }
 import ./plan { Plan, are_consecutive, has_windows_apart }
 import ./replay { are_accounts_of }
+import ./safety { are_safe }
 import ./timeline { Period, Timeline }
 import ./volumes { periods_during }
 
@@ -23,19 +24,18 @@ pub fn commands_for(plan: Plan, timeline: Timeline, new_plan: BestPlan) -> List<
   plan.windows_in_order().map(window => {
     proposed = propose(window, amounts)
     if not carry_out(proposed, window, amounts) { panic("the commands failed their check") }
-    WindowCommands { window, commands: proposed }
+    WindowCommands { window, commands: proposed, is_safe: are_safe(proposed, window, amounts) }
   })
 }
 
 fn propose(window: Span, amounts: Amounts) -> List<Command> {
   proved require amounts.are_checked()
 
-  for pace in Pace.all {
-    gathered = gather(window, pace, amounts)
-    if carry_out(gathered, window, amounts) { return gathered }
-  }
+  layouts = Pace.all.map(pace => gather(window, pace, amounts))
+  gathered = layouts.filter(layout => carry_out(layout, window, amounts))
+  if gathered.first_where(layout => are_safe(layout, window, amounts)) is some(safe) { return safe }
 
-  gather_in_parts(window, amounts)
+  gathered.first() else gather_in_parts(window, amounts)
 }
 
 // One command for each recorder that sends anything, most important first. With pauses they may run
@@ -77,13 +77,7 @@ fn ready_at(r: Size, blocks: Int, span: Span, amounts: Amounts) -> u32 {
 
   Amounts { block_bits, timeline, accounts, .. } = amounts
   (from, to) = periods_during(timeline.periods, span.start, span.end)
-  var ready = i128(span.start)
-  var available: Int = if from == 0 {
-    timeline.recorders[r].stored
-  } else {
-    accounts[r].levels[from - 1]
-  }
-
+  var ready = i128(span.start), available = amounts.level_before(r, from)
   for p in from..to {
     if available >= blocks { break }
     Period { start, end, recorded, .. } = timeline.periods[p]

@@ -27,6 +27,7 @@ pub fn render(timeline: Timeline, comparison: Comparison, playback: List<WindowC
 
   if playback is some(windows) {
     sections.push("Playback commands\n{commands_table(timeline, windows)}")
+    if windows.any(contact => not contact.is_safe) { sections.push(warnings(windows)) }
   }
 
   sections.join("\n")
@@ -129,6 +130,17 @@ fn commands_table(timeline: Timeline, windows: [WindowCommands]) -> Text {
   }
 
   unicode.format_table(rows, List.filled(rows[0].size, unicode.Align.right))
+}
+
+fn warnings(windows: [WindowCommands]) -> Text {
+  var lines = ""
+  for w, contact in windows {
+    if contact.is_safe { continue }
+    lines += "Warning: the commands for window {w + 1} "
+    lines += "can lose blocks or run ahead of a recording.\n"
+  }
+
+  lines
 }
 
 // Three decimals, rounded down.
