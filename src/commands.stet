@@ -15,3 +15,15 @@ pub data Command { recorder: Size, blocks: Int, start: Ticks, end: Ticks }
 
 // A window that isn't safe gets a warning.
 pub data WindowCommands { window: Span, commands: List<Command>, is_safe: Bool }
+
+// A recorder that just carries on needs no new command.
+pub fn push_or_join(edit joined: List<Command>, next: Command) {
+  if edit joined.last() is some(last)
+      and last.recorder == next.recorder
+      and last.end == next.start {
+    last.blocks += next.blocks
+    last.end = next.end
+  } else {
+    joined.push(next)
+  }
+}

@@ -34,3 +34,7 @@ pub fn ExactTicks.is_below(self, other: ExactTicks) -> Bool {
   if @whole != other.whole { return @whole < other.whole }
   @rest * other.seconds < other.rest * @seconds
 }
+
+pub fn ExactTicks.rounded_up(self) -> Ticks {
+  if @rest > 0 { @whole + 1 } else { @whole }
+}

@@ -962,6 +962,38 @@ test "a window that would need too many commands gets a warning" {
     """
 }
 
+// A recorder that holds one block can send two in a command.
+fn plan_for_one_block_recorder(seconds: Int) -> Text {
+  """
+    \{
+      "block_bits": 8,
+      "recorders": [\{"name": "camera", "capacity": 1}],
+      "observations": [\{"recorder": "camera", "start": 0, "end": {2 * seconds}, "rate": 8}],
+      "windows": [
+        \{"start": {seconds}, "end": {2 * seconds}, "rate": 80},
+        \{"start": 0, "end": {seconds}, "rate": 80}
+      ]
+    }
+    """
+}
+
+test "a recorder can have 1,000 commands in each period" {
+  table = playback_table(plan_for_one_block_recorder(1999), exit_code: 0)
+  expect table.lines().size == 1 + 2 * 1000 and not table.contains("Warning")
+}
+
+test "each window that would need more gets a warning, in order" {
+  expect playback_table(plan_for_one_block_recorder(2001), exit_code: 0) == """
+    window     start       end  recorder  blocks
+         1     0.000   200.100    camera    2001
+         2  2001.000  2201.100    camera    2001
+
+    Warning: the commands for window 1 can lose blocks or run ahead of a recording.
+    Warning: the commands for window 2 can lose blocks or run ahead of a recording.
+
+    """
+}
+
 test "a name that's empty, padded or has a control character is refused, and is shown" {
   (first, second, shown) = each(
     ("cam", " cam", `" cam"`),

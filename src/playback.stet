@@ -2,7 +2,8 @@
 import ./best_plan { BestPlan }
 import ./command_checks { Amounts, carry_out }
 import ./command_rules { is_playback_of }
-import ./commands { Command, WindowCommands, ticks_at, ticks_for }
+import ./commands { Command, WindowCommands, push_or_join, ticks_at, ticks_for }
+import ./interleave { interleave }
 import ./legacy { Span }
 import ./plan { Plan, are_consecutive, has_windows_apart }
 import ./replay { are_accounts_of }
@@ -35,7 +36,10 @@ fn propose(window: Span, amounts: Amounts) -> List<Command> {
   gathered = layouts.filter(layout => carry_out(layout, window, amounts))
   if gathered.first_where(layout => are_safe(layout, window, amounts)) is some(safe) { return safe }
 
-  gathered.first() else gather_in_parts(window, amounts)
+  // These hold at the ends of periods, so they're also the last resort.
+  plain = gathered.first() else gather_in_parts(window, amounts)
+  if are_safe(plain, window, amounts) { return plain }
+  interleave(window, amounts) else plain
 }
 
 // One command for each recorder that sends anything, most important first. With pauses they may run
@@ -46,7 +50,7 @@ fn gather(span: Span, pace: Pace, amounts: Amounts) -> List<Command> {
   Amounts { block_bits, timeline, schedule, .. } = amounts
   (from, to) = periods_during(timeline.periods, span.start, span.end)
   var gathered = List<Command>(), unsent = schedule.sent[from..to].sum(row => row.sum())
-  for r in timeline.positions().sorted_by(each => timeline.recorders[each].priority) {
+  for r in timeline.by_priority() {
     blocks = schedule.sent[from..to].sum(row => row[r])
     if blocks == 0 { continue }
 
@@ -125,16 +129,4 @@ fn first_part(span: Span, amounts: Amounts) -> Span {
   }
 
   Span { ..span, end: periods[last].end }
-}
-
-// A recorder that just carries on needs no new command.
-fn push_or_join(edit joined: List<Command>, next: Command) {
-  if edit joined.last() is some(last)
-      and last.recorder == next.recorder
-      and last.end == next.start {
-    last.blocks += next.blocks
-    last.end = next.end
-  } else {
-    joined.push(next)
-  }
 }

@@ -71,6 +71,9 @@ pub fn follow(commands: [Command], span: Span, amounts: Amounts, before: [Gauge]
   gauges
 }
 
+// What it has lost beyond the printed losses, rounded up.
+pub fn Gauge.extra_loss(self) -> Ticks { @lost.rounded_up() }
+
 // Loses whatever doesn't fit, once this much of the period's data has been recorded.
 fn Gauge.overflow(edit self, recorded: ExactTicks) {
   excess = recorded.plus(@held - @capacity)

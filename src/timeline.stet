@@ -52,6 +52,11 @@ pub fn Timeline.has_mixed_priorities(self) -> Bool {
 
 pub fn Timeline.positions(self) -> List<Int> { List.filled_by(@recorders.size, r => Int(r)) }
 
+// The positions of all the recorders, most important first.
+pub fn Timeline.by_priority(self) -> List<Int> {
+  @positions().sorted_by(r => @recorders[r].priority)
+}
+
 // The positions of the recorders that have this priority.
 pub fn Timeline.members(self, priority: Priority) -> List<Int> {
   @positions().filter(r => @recorders[r].priority == priority)

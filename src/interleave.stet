@@ -1,0 +1,206 @@
+// Looks for safe commands, for a window in which gathered ones aren't. It goes forward in time, and
+// puts off each command for as long as it can, so that the commands are long and few.
+import ./backlog { Backlog }
+import ./command_checks { Amounts, carry_out }
+import ./commands { Command, Ticks, push_or_join, ticks_at, ticks_for }
+import ./legacy { Span }
+import ./safety { Gauge }
+import ./volumes { periods_during }
+
+// For one recorder in one period.
+const most_commands = 1000
+
+// Each choice looks at all the periods that are left, which would be quadratic in a long window.
+const most_periods_at_once = 32
+
+// Returns none if it finds no safe commands.
+pub fn interleave(window: Span, amounts: Amounts) -> List<Command>? {
+  proved require amounts.are_checked()
+
+  var joined = List<Command>(), gauges = safety.gauges_before(window, amounts)
+  if add_run(edit joined, edit gauges, window, amounts) { joined } else { none }
+}
+
+// Adds safe commands for a run of periods, or else for each half of it.
+fn add_run(
+  edit joined: List<Command>,
+  edit gauges: List<Gauge>,
+  span: Span,
+  amounts: Amounts,
+) -> Bool {
+  proved require amounts.are_checked()
+
+  periods = amounts.timeline.periods
+  (from, to) = periods_during(periods, span.start, span.end)
+  if to - from <= most_periods_at_once {
+    for margin_use in MarginUse.all {
+      proposed = lay_out(span, amounts, gauges, margin_use) else continue
+      if not carry_out(proposed, span, amounts) { continue }
+      gauges = safety.follow(proposed, span, amounts, gauges) else continue
+      for command in proposed { push_or_join(edit joined, command) }
+      return true
+    }
+  }
+
+  middle = periods[(from + to) / 2].start
+  to - from > 1
+    and add_run(edit joined, edit gauges, Span { ..span, end: middle }, amounts)
+    and add_run(edit joined, edit gauges, Span { ..span, start: middle }, amounts)
+}
+
+// How much use is made of the margin for safety, which is just under a block, in order of
+// preference.
+type MarginUse = sparing | full
+
+// A run of periods, whose commands have been chosen up to `now`.
+type Layout {
+  block: Ticks,
+  millisecond: Ticks,
+  now: Ticks,
+  period_ends: List<Ticks>,  // Those that are still to come.
+  backlogs: List<Backlog>,   // Those with blocks to send, most important first.
+}
+
+// `at` is a position in the list of backlogs.
+type Step = send(at: Size, blocks: Int) | wait(until: Ticks)
+
+fn lay_out(span: Span, amounts: Amounts, gauges: [Gauge], margin_use: MarginUse) -> List<Command>? {
+  proved require amounts.are_checked()
+
+  timeline = amounts.timeline
+  (from, to) = periods_during(timeline.periods, span.start, span.end)
+  var layout = Layout {
+    block: ticks_for(1, amounts.block_bits),
+    millisecond: span.rate,
+    now: ticks_at(span, span.start),
+    period_ends: timeline.periods[from..to].map(period => ticks_at(span, period.end)),
+    backlogs: timeline.by_priority().map(r => Backlog(r, span, amounts, gauges[r].extra_loss())),
+  }
+
+  var chosen = List<Command>(), counts = List.filled(gauges.size, 0)
+  loop {
+    layout.backlogs.retain(backlog => backlog.unsent() > 0)
+    if layout.backlogs.is_empty() { return chosen }
+
+    while layout.now >= try layout.period_ends.first() {
+      end = layout.period_ends.remove(0)
+      for edit backlog in layout.backlogs { backlog.end_period() }
+      counts = List.filled(gauges.size, 0)
+      if chosen.last() is some(last) and last.end > end { counts[last.recorder] = 1 }
+    }
+
+    match try layout.next_step(margin_use) {
+      :wait(until) => layout.now = until
+      :send(at, blocks) => {
+        (recorder, start) = (layout.backlogs[at].recorder, layout.now)
+        layout.backlogs[at].send(start, blocks)
+        layout.now += layout.block * blocks
+
+        size_before = chosen.size
+        push_or_join(edit chosen, Command { recorder, blocks, start, end: layout.now })
+        counts[recorder] += chosen.size - size_before
+        if counts[recorder] > most_commands { return none }
+      }
+    }
+  }
+}
+
+// Returns none if the link can neither wait nor send.
+fn Layout.next_step(self, margin_use: MarginUse) -> Step? {
+  deadlines = @deadlines()
+  margin = @block - 1
+  (lead, loss) = if margin_use is :sparing { (i128(0), margin / 2) } else { (margin, margin) }
+  @finish(deadlines, margin: 0)
+    else @wait_until(@free_until(deadlines, none))
+    else @finish(deadlines, margin)
+    else @send_part(deadlines, margin: lead)
+    else @send_one(deadlines, margin: loss)
+    else @wait_for_data(deadlines)
+}
+
+// Sends all that the most important recorder has left, of those that can now.
+fn Layout.finish(self, deadlines: Deadlines, margin: Ticks) -> Step? {
+  for at, backlog in @backlogs {
+    if @room_for(at, deadlines, margin) == backlog.unsent() { return :send(at, backlog.unsent()) }
+  }
+
+  none
+}
+
+// Sends all that it can from the recorder that would overflow first, or else from the one that can
+// send most.
+fn Layout.send_part(self, deadlines: Deadlines, margin: Ticks) -> Step? {
+  lengths = List.filled_by(@backlogs.size, at => @room_for(at, deadlines, margin))
+
+  //EDF
+  if deadlines.overflows.first() is some((_, first)) and lengths[first] > 0 {
+    return :send(first, lengths[first])
+  }
+
+  at = try lengths.find_max_by(blocks => blocks)
+  if lengths[at] > 0 { :send(at, lengths[at]) } else { none }
+}
+
+// Several recorders are full, or all are empty, so they take turns by the block. The one that would
+// lose `margin` soonest goes first.
+fn Layout.send_one(self, deadlines: Deadlines, margin: Ticks) -> Step? {
+  ready = List.filled_by(@backlogs.size, at => at).filter(at => {
+    @due_from(deadlines, at) >= @now + @block
+      and @backlogs[at].longest_command(@now, @block - 1) > 0
+  })
+
+  :send(try ready.min_by(at => @backlogs[at].overflows_at(margin) else i128.max_value()), 1)
+}
+
+// No recorder has a block to send, so this waits until the last moment.
+fn Layout.wait_for_data(self, deadlines: Deadlines) -> Step? {
+  due = @due_from(deadlines, none)
+  @wait_until(min(due, deadlines.overflows.first()?.0 else due))
+}
+
+// Stops at the end of the period, when another recorder may be able to finish.
+fn Layout.wait_until(self, time: Ticks) -> Step? {
+  until = min(time - time.floor_mod(@millisecond), @period_ends[0])
+  if until > @now { :wait(until) } else { none }
+}
+
+data Deadlines {
+  due: List<Int>,                  // What's still to be sent by the end of each period.
+  overflows: List<(Ticks, Size)>,  // When each backlog would overflow, if it would, soonest first.
+}
+
+fn Layout.deadlines(self) -> Deadlines {
+  var overflows = List<(Ticks, Size)>()
+  for at, backlog in @backlogs {
+    if backlog.overflows_at(margin: 0) is some(time) { overflows.push((time, at)) }
+  }
+
+  overflows.sort()
+  due = List.filled_by(@period_ends.size, p => @backlogs.sum(backlog => backlog.due(p)))
+  Deadlines { due, overflows }
+}
+
+// The most blocks that a backlog can send now, without keeping the others waiting too long.
+fn Layout.room_for(self, at: Size, deadlines: Deadlines, margin: Ticks) -> Int {
+  room = Int((@free_until(deadlines, at) - @now) / @block)
+  min(room, @backlogs[at].longest_command(@now, margin))
+}
+
+// How long all the backlogs but `sender` can wait. If several would overflow, this leaves time for
+// a block from each.
+fn Layout.free_until(self, deadlines: Deadlines, sender: Size?) -> Ticks {
+  due = @due_from(deadlines, sender)
+  (first, _) = deadlines.overflows.first_where(((_, at)) => at != sender) else return due
+  min(due, first - @block * (deadlines.overflows.count(((_, at)) => at != sender) - 1))
+}
+
+// The same, by just the rules for the ends of periods.
+fn Layout.due_from(self, deadlines: Deadlines, sender: Size?) -> Ticks {
+  var latest = @period_ends[@period_ends.size - 1]
+  for p, end in @period_ends {
+    blocks = deadlines.due[p] - if sender is some(at) { @backlogs[at].due(p) } else { 0 }
+    if blocks > 0 { latest = min(latest, end - @block * blocks) }
+  }
+
+  latest
+}
