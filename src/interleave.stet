@@ -133,12 +133,23 @@ fn Layout.send_part(self, deadlines: Deadlines, margin: Ticks) -> Step? {
   lengths = List.filled_by(@backlogs.size, at => @room_for(at, deadlines, margin))
 
   //EDF
-  if deadlines.overflows.first() is some((_, first)) and lengths[first] > 0 {
-    return :send(first, lengths[first])
+  at = if deadlines.overflows.first() is some((_, first)) and lengths[first] > 0 {
+    first
+  } else {
+    try lengths.find_max_by(blocks => blocks)
   }
 
-  at = try lengths.find_max_by(blocks => blocks)
-  if lengths[at] > 0 { :send(at, lengths[at]) } else { none }
+  if lengths[at] > 0 { :send(at, @shorten_for_pause(lengths[at], deadlines)) } else { none }
+}
+
+// A pause can't use up less than a millisecond, but a fast link would get whole blocks ahead in
+// that time. So this stops a command where the time to spare just reaches the next millisecond.
+fn Layout.shorten_for_pause(self, blocks: Int, deadlines: Deadlines) -> Int {
+  latest_start = @due_from(deadlines, none)
+  if not (@block <= latest_start - @now < @millisecond) { return blocks }
+
+  extra = Int((latest_start + @block * blocks) % @millisecond / @block)
+  if extra < blocks { blocks - extra } else { blocks }
 }
 
 // Several recorders are full, or all are empty, so they take turns by the block. The one that would

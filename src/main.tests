@@ -962,6 +962,25 @@ test "a window that would need too many commands gets a warning" {
     """
 }
 
+// One command would have to start at 8.5714 s. From 8.571 s it would get four blocks ahead.
+test "on a fast link, a second pause keeps a command from running ahead" {
+  plan = """
+    \{
+      "block_bits": 8,
+      "recorders": [\{"name": "camera", "capacity": 1000000}],
+      "observations": [\{"recorder": "camera", "start": 0, "end": 10, "rate": 80000}],
+      "windows": [\{"start": 0, "end": 10, "rate": 560000}]
+    }
+    """
+
+  expect playback_table(plan, exit_code: 0) == """
+    window  start     end  recorder  blocks
+         1  8.571   9.998    camera   99930
+         1  9.999  10.000    camera      70
+
+    """
+}
+
 // A recorder that holds one block can send two in a command.
 fn plan_for_one_block_recorder(seconds: Int) -> Text {
   """
