@@ -5,6 +5,7 @@ import ./command_checks { Amounts, carry_out }
 import ./commands { Command, Ticks, push_or_join, ticks_at, ticks_for }
 import ./legacy { Span }
 import ./safety { Gauge }
+import ./timeline { Period }
 import ./volumes { periods_during }
 
 // For one recorder in one period.
@@ -17,8 +18,30 @@ const most_periods_at_once = 32
 pub fn interleave(window: Span, amounts: Amounts) -> List<Command>? {
   proved require amounts.are_checked()
 
+  if needs_too_many(window, amounts) { return none }
   var joined = List<Command>(), gauges = safety.gauges_before(window, amounts)
   if add_run(edit joined, edit gauges, window, amounts) { joined } else { none }
+}
+
+// Whether a recorder is so small that searching would be a waste of time. In a period it has to
+// send all that would take it above its highest fill, and each command drains it by less than a
+// block over its capacity.
+fn needs_too_many(window: Span, amounts: Amounts) -> Bool {
+  proved require amounts.are_checked()
+
+  Amounts { timeline, accounts, .. } = amounts
+  (from, to) = periods_during(timeline.periods, window.start, window.end)
+  for p in from..to {
+    Period { downlink, recorded, .. } = timeline.periods[p]
+    for r, account in accounts {
+      if recorded[r] >= downlink { continue }
+      least_sent = recorded[r] - account.losses[p] - account.peak
+      drained = i128(least_sent) * (downlink - recorded[r]) / downlink
+      if drained >= most_commands * (timeline.recorders[r].capacity + 1) { return true }
+    }
+  }
+
+  false
 }
 
 // Adds safe commands for a run of periods, or else for each half of it.
@@ -193,8 +216,12 @@ fn Layout.deadlines(self) -> Deadlines {
 
 // The most blocks that a backlog can send now, without keeping the others waiting too long.
 fn Layout.room_for(self, at: Size, deadlines: Deadlines, margin: Ticks) -> Int {
-  room = Int((@free_until(deadlines, at) - @now) / @block)
-  min(room, @backlogs[at].longest_command(@now, margin))
+  longest = @backlogs[at].longest_command(@now, margin)
+  if longest == 0 {
+    0
+  } else {
+    min(longest, Int((@free_until(deadlines, at) - @now) / @block))
+  }
 }
 
 // How long all the backlogs but `sender` can wait. If several would overflow, this leaves time for

@@ -81,6 +81,15 @@ awk 'BEGIN {
 commands=$(sed '1,/^Playback commands$/d' report | grep -c r0)
 [ "$commands" = 8335 ] || { echo "expected 8335 commands, but got $commands"; exit 1; }
 
+# In each of a year's windows, a recorder that holds one block would need far too many commands.
+# That has to be found out without trying them.
+generate 12 365 8 10 500000000 | sed '
+  s/"recorders": \[/&{"name": "tiny", "capacity": 1},/
+  s/"observations": \[/&{"recorder": "tiny", "start": 0, "end": 31536000, "rate": 16000},/' > plan.json
+(ulimit -t 3 && exec "$PROGRAM" --playback plan.json) > report || [ $? = 1 ]
+warnings=$(grep -c '^Warning' report)
+[ "$warnings" = 730 ] || { echo "expected 730 warnings, but got $warnings"; exit 1; }
+
 # A year with all nine priorities takes up to about 3 s.
 max_seconds=15
 for hours in 1 12; do

@@ -123,12 +123,13 @@ replay_report() {
 }
 
 # With --playback, the same report is followed by commands that send each window's amounts inside it.
+# No window needs a warning.
 check_commands() {
   sed '/^Playback commands$/,$d' with_commands | sed '$d' | cmp - report
   awk '
     function expect(holds, what) { if (!holds) { print what ": " $0; failed = 1 } }
     FILENAME == "parts" && $1 == "window" { n++; opens[n] = $2; closes[n] = $3; rate[n] = $4 }
-    /^[A-Z]/ { title = $0 }
+    /^[A-Z]/ { title = $0; expect(!/^Warning/, "no safe commands") }
     !/^ *[0-9]/ { next }
     title == "Blocks to transmit" {
       while (closes[w] < $3) w++
