@@ -900,6 +900,32 @@ test "only the command that would overtake its recording waits" {
     """
 }
 
+// The camera's seventh block is recorded at 28.625 s, and seven take 9.625 s to send.
+test "a command waits no longer than the first whole second that will do" {
+  plan = """
+    \{
+      "block_bits": 11,
+      "recorders": [
+        \{"name": "camera", "capacity": 3},
+        \{"name": "radar", "capacity": 7, "stored": 1, "priority": 2}
+      ],
+      "observations": [
+        \{"recorder": "camera", "start": 18, "end": 41, "rate": 8},
+        \{"recorder": "radar", "start": 4, "end": 7, "rate": 6},
+        \{"recorder": "radar", "start": 1, "end": 20, "rate": 10}
+      ],
+      "windows": [\{"start": 0, "end": 30, "rate": 8}, \{"start": 38, "end": 44, "rate": 24}]
+    }
+    """
+
+  expect playback_table(plan, exit_code: 1).starts_with("""
+    window   start     end  recorder  blocks
+         1   0.000  17.875     radar      13
+         1  19.000  28.625    camera       7
+         2
+    """)
+}
+
 test "a recorder that's just full when its turn comes isn't moved" {
   plan = """
     \{
