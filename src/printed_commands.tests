@@ -9,6 +9,8 @@ import ./sample_plans { blocks_recorded, cuts }
 // `start` counts what the window could have sent before it, in thousandths of a bit.
 data Sending { window: Span, recorder: Size, blocks: Int, start: i128 }
 
+fn Sending.end(self, plan: Plan) -> i128 { @start + thousandths(plan, @blocks) }
+
 // What a recorder holds at the start and after each period, and what it loses in each.
 data History { levels: List<i128>, losses: List<i128> }
 
@@ -38,9 +40,14 @@ pub fn check_commands(plan: Plan, report: PrintedReport, output: Str) {
 
     // Only a broken rule is a reason for another layout.
     plain = back_to_back(plan, report, window)
-    if keeps_rules(plan, report, window, plain) and is_safe(plan, report, window, plain) {
-      expect sendings == plain
-    }
+    choices = [plain, with_pauses(plan, report, plain)]
+    preferred = choices.first_where(choice => {
+      choice.all(sending => sending.end(plan) <= carried_by(window, window.end))
+        and keeps_rules(plan, report, window, choice)
+        and is_safe(plan, report, window, choice)
+    })
+
+    if preferred is some(choice) { expect sendings == choice }
   }
 
   expect in_order == rows[1..]
@@ -72,6 +79,56 @@ fn back_to_back(plan: Plan, report: PrintedReport, window: Span) -> List<Sending
   }
 
   sendings
+}
+
+// The same rows, each waiting for the first whole second from which it won't overtake its
+// recording.
+fn with_pauses(plan: Plan, report: PrintedReport, plain: [Sending]) -> List<Sending> {
+  var sendings = List<Sending>()
+  for sending in plain {
+    planned = planned_history(plan, report, sending.recorder)
+    second = i128(sending.window.rate) * 1000
+    var too_soon = -second
+    for bit in reverse 0..32 {
+      start = too_soon + second * (1 << bit)
+      if overtakes(plan, planned, Sending { ..sending, start }) { too_soon = start }
+    }
+
+    free_from = sendings.last()?.end(plan) else 0
+    sendings.push(Sending { ..sending, start: max(free_from, too_soon + second) })
+  }
+
+  sendings
+}
+
+// Whether a recorder's only row ever gets ahead of the blocks that it keeps, if they come evenly.
+fn overtakes(plan: Plan, planned: History, sending: Sending) -> Bool {
+  Sending { window, recorder, .. } = sending
+  if sending.start >= carried_by(window, window.end) { return false }
+
+  times = cuts(plan)
+  periods = periods_in(plan, window)
+  var available = thousandths(plan, planned.levels[periods[0]])
+  for p in periods {
+    (start, end) = (carried_by(window, times[p]), carried_by(window, times[p + 1]))
+    blocks =
+      blocks_recorded(plan, recorder, times[p + 1]) - blocks_recorded(plan, recorder, times[p])
+    kept = thousandths(plan, blocks - planned.losses[p + 1])
+    time = sending.end(plan).clamp(start, end)
+    needed = Integer.from_i128(min(time, sending.end(plan)) - sending.start - available)
+    if multiple(needed, end - start).compare(multiple(Integer.from_i128(kept), time - start)) > 0 {
+      return true
+    }
+
+    available += kept
+  }
+
+  false
+}
+
+fn periods_in(plan: Plan, window: Span) -> List<Int> {
+  times = cuts(plan)
+  List.filled_by(times.size, p => p).filter(p => window.start <= times[p] < window.end)
 }
 
 // A printed time is rounded down, so a row starts then or when the row before ends, if that's
@@ -131,7 +188,7 @@ fn keeps_rules(plan: Plan, report: PrintedReport, window: Span, sendings: [Sendi
 fn is_safe(plan: Plan, report: PrintedReport, window: Span, sendings: [Sending]) -> Bool {
   if window.rate == 0 { return true }
   times = cuts(plan)
-  periods = List.filled_by(times.size, p => p).filter(p => window.start <= times[p] < window.end)
+  periods = periods_in(plan, window)
 
   // Data is counted in units so small that every division is exact.
   var thousandth = Integer.from_int(window.rate)
@@ -143,7 +200,7 @@ fn is_safe(plan: Plan, report: PrintedReport, window: Span, sendings: [Sending])
     capacity = multiple(block, recorder.capacity)
     var switches = List<i128>()
     for sending in sendings.filter(each => each.recorder == r) {
-      switches.extend([sending.start, sending.start + thousandths(plan, sending.blocks)])
+      switches.extend([sending.start, sending.end(plan)])
     }
 
     var level = multiple(block, planned.levels[periods[0]]), now: i128 = 0
