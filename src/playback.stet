@@ -87,9 +87,11 @@ fn ready_at(r: Size, blocks: Int, span: Span, amounts: Amounts) -> u32 {
     Period { start, end, recorded, .. } = timeline.periods[p]
     kept = recorded[r] - accounts[r].losses[p]
     needed = min(kept, blocks - available)
-    spare_seconds = if needed < kept { i128(end - start) * (kept - needed) / kept } else { 0 }
     available += needed
-    ready = max(ready, end - spare_seconds - i128(available) * block_bits / span.rate)
+
+    // Both times are in bits at the window's rate, so that only their sum is rounded to a second.
+    spare = if needed < kept { i128(end - start) * span.rate * (kept - needed) / kept } else { 0 }
+    ready = max(ready, end - (spare + i128(available) * block_bits) / span.rate)
   }
 
   u32(ready)
