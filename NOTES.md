@@ -2,6 +2,7 @@
 
 ## Open questions about the spec
 - **Should a fraction of a block that's lost in one window count in the next?** A window is judged by itself, from the levels that the replay gives at its start. Inside it, such a fraction stays lost, and leaves that much less margin for running ahead. Carrying it on to later windows would make a warning depend on other windows' rows.
+- **Should the amounts leave room for the commands?** If several recorders are all empty or all full, and together record at almost exactly the window's rate, they have to take turns every few blocks. That can need over 1,000 rows, and so a warning, however large they are. Amounts that kept a few blocks in hand would avoid it, but could raise a fill or a loss.
 
 ## Rules that must always hold
 1. Every block produced is counted exactly once, as sent, stored or lost.
@@ -14,14 +15,14 @@
 8. No block is lost to save less important ones: no plan loses fewer blocks of one priority without losing more of a more important one.
 9. In each window, the playback commands send just as many blocks from each recorder as the printed amounts give it there.
 10. Every command lies inside its window, and no two overlap.
-11. Carrying out the commands sends no block before the period that records it, loses just the printed losses, and takes no recorder above its printed highest fill.
+11. Judged at the ends of periods, carrying out the commands sends no block before the period that records it, loses just the printed losses, and takes no recorder above its printed highest fill.
 12. Unless a warning names its window, no command ever gets a whole block ahead of its recording, and no recorder loses a whole block beyond its printed loss in any period.
 13. No warning names a window whose printed commands keep rule 12.
 
 ## Other rules
 - The old module is the one in legacy/.
 - "Fullest" means the largest share of capacity, both in the old rule and in a highest fill level.
-- A block may be sent in the period that records it, even if it's only finished as the window closes. Levels are judged at the start of the plan and at the ends of periods.
+- A block may be sent in the period that records it, even if it's only finished as the window closes. Fill levels are judged at the start of the plan and at the ends of periods.
 - In the amounts, a block's transmission never straddles two periods, so a window whose periods are all shorter than a block carries nothing.
 - A playback command doesn't pause at the end of a period. A block that's partly sent then must have been recorded, and still takes up room.
 - A pause always ends on a whole millisecond, so that rounding can't make the probe resume early.

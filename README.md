@@ -55,7 +55,7 @@ period  start  end  camera  radar
 ```
 
 ## Playback commands
-With `--playback`, the report ends with one more table, and nothing else changes.
+With `--playback`, the report ends with one more table and any warnings about it. Nothing else changes.
 
 ```text
 Playback commands
@@ -65,15 +65,24 @@ window     start       end  recorder  blocks
      2  3800.000  4000.000     radar     200
 ```
 
-A row tells the probe to send that many blocks from that recorder, at the window's rate and without a pause. Windows are numbered from 1 in order of time, including those that send nothing. Times are worked out exactly, and rounded down to three decimals.
+A row tells the probe to send that many blocks from that recorder, at the window's rate and without a pause. Windows are numbered from 1 in order of time, including those that send nothing. Times are worked out exactly, and rounded down to three decimals. Rows are carried out in order: each starts at its printed time, or when the one before it ends, if that's later.
 
 A recorder's amounts in a window are gathered into one row, and the rows run back to back from the window's start. The most important recorder goes first, and those that share a priority go as listed.
 
-**A window is laid out differently if that would break the plan,** by sending a block before the period that records it, changing the printed losses, or taking a recorder above its printed highest fill. That's common when instruments record during a window.
-1. The same rows are tried with pauses, so that each waits for a whole second from which it won't overtake its recording.
-2. If that doesn't fit, or still breaks the plan, the window is cut into runs of periods, and each run is gathered by itself, with those pauses. A single period's pauses are cut short if they don't fit. A recorder may then have several rows, or follow a less important one. The rows aren't always the fewest possible.
+Commands always hold at the ends of periods: they send no block before the period that records it, keep to the printed losses, and take no recorder above its printed highest fill. Inside a period, its blocks are taken as recorded evenly, and a row's as sent evenly. A window is *safe* if no row ever gets a whole block ahead of its recording, and no recorder loses a whole block beyond its printed loss in any period. **So the margin is anything less than one block.** Inside a period, a recorder can get fuller than its printed highest fill.
 
-Like the amounts, commands are judged at the ends of periods. **Inside one, a row can ask for blocks that aren't recorded yet, and a waiting recorder can overflow and lose blocks that the report doesn't show.** [REVIEWS.md](REVIEWS.md) has examples, and it's an open question in [NOTES.md](NOTES.md).
+**A window is laid out differently if those rows wouldn't hold, or wouldn't be safe.** That's common when instruments record during a window. It gets the first of these that holds and is safe.
+1. The same rows with pauses, so that each waits for the first whole second from which it won't overtake its recording.
+2. The window cut into runs of periods, each gathered by itself with those pauses. A single period's pauses are cut short if they don't fit.
+3. Rows that take turns, in any order, with pauses that end on any millisecond. A recorder sends all that it has left if it can, and otherwise waits as long as it safely can. The rows aren't always the fewest possible, and get short where several recorders have to be empty, or full, at the same moment.
+
+If no safe layout is found within 1,000 rows for one recorder in one period, the window keeps the first layout that holds at the ends of periods. The table is then followed by a blank line, and a line like this for each such window. The exit code stays the same.
+
+```text
+Warning: the commands for window 2 can lose blocks or run ahead of a recording.
+```
+
+Expect that if a recorder is tiny beside what it records in one period, or if several that are all empty or all full together record at almost exactly the window's rate.
 
 ## The observation plan
 It's a JSON file like [examples/flyby.json](examples/flyby.json), or `-` for standard input. Times are in seconds, and rates in bits a second.
@@ -92,7 +101,7 @@ Numbers are whole, and at most 4,294,967,295. That's also the most blocks that a
 ## What's proved, checked and tested
 The proofs start from the observation plan as it's decoded from JSON. They're about runs that finish, and don't rule out a panic. "No plan" and "every plan" below leave out any that splits a block between periods.
 
-The proofs only look at the ends of periods, as if a recorder had room for anything in between. So a probe that follows the playback commands can get fuller, and lose more, than the report says.
+The proofs only look at the ends of periods, as if a recorder had room for anything in between. What the playback commands do inside a period is only tested.
 
 **Proved**
 - The replay counts every block exactly once, as sent, stored or lost.
@@ -113,14 +122,17 @@ The proofs only look at the ends of periods, as if a recorder had room for anyth
 - If loss is called unavoidable in a period, every plan has lost a block by the end of it, and some plan loses none sooner. With a single priority, the new one loses none sooner.
 - The period given for the new plan's own first loss is the right one, and no plan that loses as little of each priority starts losing later.
 - No plan lowers a priority's fill without raising a more important one's, or doing worse by aim 1 or 2 under [Priorities](#priorities).
-- In each window, the commands send just as many blocks from each recorder as the new plan does there. Each lies inside its window and lasts just as long as its blocks take, and no two overlap.
+- In each window, the commands send just as many blocks from each recorder as the new plan does there. Each lies inside its window and lasts just as long as its blocks take, and no two overlap. Every pause ends on a whole millisecond.
 - By the end of each of a window's periods, the commands have sent nothing that isn't recorded yet, or that the replay counts as lost. No recorder is then above its highest fill, and one that loses blocks in that period is full, just as in the replay. These proofs stop at the commands' exact times, before they're written as a table.
 
 **Only tested**
 - That the C module always passes those checks. Its volumes are compared with a plain reading of drawn JSON plans, with numbers up to 32 bits. Both they and its fullest-first rule are also compared with models that count single bits and blocks.
 - That the new planner always passes them, on drawn timelines with up to 16 recorders. It's compared with an exhaustive search on small ones with up to 4, by all three aims.
 - That the new plan leaves none of a period's capacity unused while there's data to send.
-- That the commands always pass their check, and are gathered back to back, in order of priority, unless that breaks the plan. Tests carry out the printed commands on drawn plans, and check their amounts and times on a year's. The length of a pause, and where a window is cut, are only tested by examples.
+- That the commands always pass their check. Tests carry out the printed commands on drawn plans, and check their amounts and times on a year's.
+- That a warning names just the windows that aren't safe. Every run works that out exactly, but the code that does so isn't proved. Tests compare it with a separate model that follows the printed rows of drawn plans, with numbers up to 32 bits.
+- That a window has one row for each recorder, back to back or else with whole-second pauses, wherever that holds and is safe.
+- That a safe layout is found. Small, busy drawn plans and a year's plans get no warning. How few rows it has, and the limit of 1,000, are only tested by examples.
 - The commands' table and its rounding, and that `--playback` changes nothing else.
 - The program's speed, on long and wide plans with short and long windows, and on a year with all nine priorities.
 - Reading the file, decoding its JSON, and refusing overlapping windows or too many blocks. So is that every valid plan is accepted.
@@ -131,5 +143,5 @@ The proofs only look at the ends of periods, as if a recorder had room for anyth
 - src/network.stet builds the flow network, src/draft.stet gives it a flow to start from, and src/planner.stet searches with it. src/allowance.stet finds how much each priority has to lose, and src/triage.stet chooses the blocks.
 - src/plan.stet defines an observation plan's volumes, and src/rules.stet what a schedule does with them. src/plan_rules.stet joins the two, to give the spec's rules in seconds, bits and names. src/aims.stet defines the aims by priority.
 - src/volumes.stet, src/replay.stet, src/old_plan.stet, src/bottleneck.stet, src/priority_checks.stet and src/best_plan.stet are the checks.
-- src/playback.stet lays out the commands, src/command_rules.stet says what they have to do, and src/command_checks.stet checks that they do.
+- src/playback.stet lays out the commands, src/command_rules.stet says what they have to do, and src/command_checks.stet checks that they do. src/safety.stet follows them inside periods, and src/interleave.stet and src/backlog.stet look for safe rows that take turns.
 - src/sample_plans.tests draws observation plans, and src/printed_report.tests and src/printed_commands.tests carry out their reports.
