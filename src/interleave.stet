@@ -14,6 +14,9 @@ const most_commands = 1000
 // Each choice looks at all the periods that are left, which would be quadratic in a long window.
 const most_periods_at_once = 32
 
+// Later than any window.
+const far_off: Ticks = i128.max_value()
+
 // Returns none if it finds no safe commands.
 pub fn interleave(window: Span, amounts: Amounts) -> List<Command>? {
   proved require amounts.are_checked()
@@ -137,7 +140,7 @@ fn Layout.next_step(self, margin_use: MarginUse) -> Step? {
     else @wait_until(@free_until(deadlines, none))
     else @finish(deadlines, margin)
     else @send_part(deadlines, margin: lead)
-    else @send_one(deadlines, margin: loss)
+    else @take_turn(deadlines, loss)
     else @wait_for_data(deadlines)
 }
 
@@ -154,8 +157,6 @@ fn Layout.finish(self, deadlines: Deadlines, margin: Ticks) -> Step? {
 // send most.
 fn Layout.send_part(self, deadlines: Deadlines, margin: Ticks) -> Step? {
   lengths = List.filled_by(@backlogs.size, at => @room_for(at, deadlines, margin))
-
-  //EDF
   at = if deadlines.overflows.first() is some((_, first)) and lengths[first] > 0 {
     first
   } else {
@@ -175,15 +176,28 @@ fn Layout.shorten_for_pause(self, blocks: Int, deadlines: Deadlines) -> Int {
   if extra < blocks { blocks - extra } else { blocks }
 }
 
-// Several recorders are full, or all are empty, so they take turns by the block. The one that would
-// lose `margin` soonest goes first.
-fn Layout.send_one(self, deadlines: Deadlines, margin: Ticks) -> Step? {
-  ready = List.filled_by(@backlogs.size, at => at).filter(at => {
-    @due_from(deadlines, at) >= @now + @block
-      and @backlogs[at].longest_command(@now, @block - 1) > 0
+// Several recorders are full, or all are empty, so they take turns within the margin. One that's
+// about to lose `loss` goes first, or else the one that filled first. It gets its share of the time
+// until another would lose that much, and at least a block.
+fn Layout.take_turn(self, deadlines: Deadlines, loss: Ticks) -> Step? {
+  positions = List.filled_by(@backlogs.size, at => at)
+  lengths = positions.map(at => {
+    room = Int((@due_from(deadlines, at) - @now) / @block)
+    min(room, @backlogs[at].longest_command(@now, @block - 1))
   })
 
-  :send(try ready.min_by(at => @backlogs[at].overflows_at(margin) else i128.max_value()), 1)
+  round = @block * @backlogs.size
+  limits = @backlogs.map(backlog => backlog.overflows_at(loss) else far_off)
+  sender = try positions.filter(at => lengths[at] > 0).min_by(at => {
+    (min(limits[at], @now + round), @backlogs[at].overflows_at(margin: 0) else far_off)
+  })
+
+  var blocks = i128(lengths[sender])
+  for at, limit in limits {
+    if at != sender { blocks = min(blocks, max((limit - @now) / round, 1)) }
+  }
+
+  :send(sender, Int(blocks))
 }
 
 // No recorder has a block to send, so this waits until the last moment.

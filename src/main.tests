@@ -741,7 +741,11 @@ test "the commands keep the rules, and are back to back unless that breaks one" 
 }
 
 test "the commands are safe when recorders record all through their windows" (seed: u64) {
-  expect_right_commands(busy_plan(seed))
+  expect_no_warning(busy_plan(seed))
+}
+
+fn expect_no_warning(plan: Plan) {
+  expect_right_commands(plan)
   expect not Stdout.out.contains("Warning")
 }
 
@@ -1005,6 +1009,27 @@ test "on a fast link, a second pause keeps a command from running ahead" {
          1  9.999  10.000    camera      70
 
     """
+}
+
+test "a billion blocks aren't chosen one at a time while two slow recorders are full" {
+  plan = """
+    \{
+      "block_bits": 100,
+      "recorders": [
+        \{"name": "health", "capacity": 1, "stored": 1, "priority": 1},
+        \{"name": "mag", "capacity": 1, "stored": 1, "priority": 1},
+        \{"name": "camera", "capacity": 1000000000, "stored": 1000000000}
+      ],
+      "observations": [
+        \{"recorder": "health", "start": 0, "end": 100, "rate": 1},
+        \{"recorder": "mag", "start": 0, "end": 100, "rate": 1},
+        \{"recorder": "camera", "start": 0, "end": 100, "rate": 1000000000}
+      ],
+      "windows": [\{"start": 0, "end": 100, "rate": 1000000000}]
+    }
+    """
+
+  expect_no_warning(json.decode<Plan>(plan))
 }
 
 // A recorder that holds one block can send two in a command.
