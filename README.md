@@ -132,7 +132,7 @@ The proofs only look at the ends of periods, as if a recorder had room for anyth
 - That the commands always pass their check. Tests carry out the printed commands on drawn plans, and check their amounts and times on a year's.
 - That a warning names just the windows that aren't safe. Every run works that out exactly, but the code that does so isn't proved. Tests compare it with a separate model that follows the printed rows of drawn plans, with numbers up to 32 bits.
 - That a window has one row for each recorder, back to back or else with whole-second pauses, wherever that holds and is safe.
-- That a safe layout is found. Small, busy drawn plans and a year's plans get no warning. How few rows it has, and the limit of 1,000, are only tested by examples.
+- That a safe layout is found. Small, busy drawn plans, drawn days of a mission and a year's plans get no warning. How few rows it has, and the limit of 1,000, are only tested by examples.
 - The commands' table and its rounding, and that `--playback` changes nothing else.
 - The program's speed, on long and wide plans with short and long windows, and on a year with all nine priorities.
 - Reading the file, decoding its JSON, and refusing overlapping windows or too many blocks. So is that every valid plan is accepted.

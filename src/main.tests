@@ -3,7 +3,7 @@ import ./legacy { BlockBits, Span }
 import ./plan { NamedObservation }
 import ./printed_commands { check_commands }
 import ./printed_report { follow_old_rule, follow_table, read_report, unavoidable_loss }
-import ./sample_plans { SamplePlan, busy_plan, plain_periods, to_json }
+import ./sample_plans { SamplePlan, busy_plan, mission_day, plain_periods, to_json }
 import ./timeline { Recorder }
 
 const flyby: Str = embed "../examples/flyby.json"
@@ -742,6 +742,10 @@ test "the commands keep the rules, and are back to back unless that breaks one" 
 
 test "the commands are safe when recorders record all through their windows" (seed: u64) {
   expect_no_warning(busy_plan(seed))
+}
+
+test "a mission's commands are safe, in a window of many periods and on a fast link" (seed: u64) {
+  expect_no_warning(mission_day(seed, block_bits: each(8, 8000)))
 }
 
 fn expect_no_warning(plan: Plan) {

@@ -1,7 +1,7 @@
 // Observation plans for the other tests, and a plain reading of them that shares no code with the
 // program.
 import random
-import ./legacy { Span }
+import ./legacy { BlockBits, Span }
 import ./plan { NamedObservation, Plan }
 import ./samples { RecorderCount, SamplePriorities, SampleRecorder, most_recorders }
 import ./timeline { Blocks, Period, Recorder, max_blocks }
@@ -108,6 +108,34 @@ pub fn busy_plan(seed: u64) -> Plan {
   ]
 
   Plan { block_bits: BlockUnits(1 + rng.below(12)), recorders, observations, windows }
+}
+
+// A day of unbroken contact, in which two recorders never stop and the others make 20 observations.
+// No set of them records at close to the window's rate.
+pub fn mission_day(seed: u64, block_bits: BlockBits) -> Plan {
+  var rng = random.new(seed)
+  recorders = names.map(name => Recorder {
+    name,
+    capacity: (40_000_000 + rng.below(200_000_000)) / block_bits,
+    priority: 1 + rng.below(9),
+  })
+
+  var observations = names[..2].map(name => {
+    NamedObservation { recorder: name, start: 0, end: 86_400, rate: 500 }
+  })
+
+  for _ in 0..20 {
+    start = u32(rng.below(80_000))
+    observations.push(NamedObservation {
+      recorder: names[2 + rng.below(5)],
+      start,
+      end: start + u32(600 + rng.below(5400)),
+      rate: u32(10_000 * (1 + rng.below(5))),
+    })
+  }
+
+  window = Span { start: 0, end: 86_400, rate: u32(15_001 + 10_000 * rng.below(8)) }
+  Plan { block_bits, recorders, observations, windows: [window] }
 }
 
 // Writes the plan as README.md describes it.
