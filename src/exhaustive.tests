@@ -1,5 +1,13 @@
 // The best that can be done on a small timeline, found by trying every schedule. It shares no code
 // with the planner or the replay.
+//
+// There are two searches, since neither can do the other's job.
+// - `best_possible` ignores priorities, so it only has to keep one score for each set of levels.
+//   That lets it try every schedule, even those that leave the link idle. It also finds the first
+//   period that no schedule gets through.
+// - `best_rank` judges by all of README.md's aims. Which of two schedules ends up better by those
+//   can depend on what comes later, so it has to keep them all. To afford that, it leaves out those
+//   that leave the link idle.
 import ./samples { Sample }
 import ./timeline { Schedule, Timeline }
 
@@ -11,6 +19,7 @@ pub data Best {
 
 pub type ShortSample = Sample where it.width <= 4 and it.periods.size <= 6
 
+// The least total loss of any schedule, and then the lowest highest fill.
 pub fn best_possible(sample: ShortSample) -> Best {
   recorders = sample.recorders[..sample.width]
   capacities = recorders.map(recorder => recorder.stored + recorder.free)
@@ -43,8 +52,9 @@ pub fn best_possible(sample: ShortSample) -> Best {
 // Where a schedule has got to. The losses and fills are by priority, most important first.
 data Progress { levels: List<Int>, lost: [Int; 9], periods_before_loss: Int, fills: [Int; 9] }
 
-// The ticket's aims, in order, so that a lower rank is a better schedule. A schedule that loses
-// fills a recorder, so the highest fill only tells apart those that don't.
+// A lower rank is a better schedule. Its parts are README.md's aims, in order: each priority's
+// loss, how soon the first loss comes, the highest fill, and each priority's fill. A schedule that
+// loses fills a recorder, so the highest fill only tells apart those that don't.
 pub type Rank = (List<Int>, Int, Int, List<Int>)
 
 fn Progress.rank(self) -> Rank {

@@ -1,9 +1,10 @@
 import system { FakeDisk, FakeEnv, FakeLog, FakeStdout }
 import ./legacy { BlockBits, Span }
+import ./plain_volumes { plain_periods }
 import ./plan { NamedObservation }
 import ./printed_commands { check_commands }
 import ./printed_report { follow_old_rule, follow_table, read_report, unavoidable_loss }
-import ./sample_plans { SamplePlan, busy_plan, mission_day, plain_periods, to_json }
+import ./sample_plans { SamplePlan, busy_plan, mission_day, to_json }
 import ./timeline { Recorder }
 
 const flyby: Str = embed "../examples/flyby.json"

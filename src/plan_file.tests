@@ -1,6 +1,7 @@
 import ./legacy { BlockBits }
+import ./plain_volumes { plain_periods }
 import ./plan { NamedObservation }
-import ./sample_plans { SamplePlan, plain_periods, to_json }
+import ./sample_plans { SamplePlan, to_json }
 import ./timeline { Period, Recorder }
 
 const example = """

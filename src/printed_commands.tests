@@ -2,9 +2,9 @@
 // amounts do. It shares no code with the program's commands or their checks.
 import big { Integer }
 import ./legacy { Span }
+import ./plain_volumes { blocks_recorded, cuts }
 import ./plan { Plan }
 import ./printed_report { PrintedReport, Row, row_of }
-import ./sample_plans { blocks_recorded, cuts }
 
 // `start` counts what the window could have sent before it, in thousandths of a bit.
 data Sending { window: Span, recorder: Size, blocks: Int, start: i128 }

@@ -1,7 +1,7 @@
 // Reads a report as an operator would, and carries out its amounts on the plan as it was written.
 // It shares no code with the program's volumes, replay or report.
+import ./plain_volumes { blocks_carried, blocks_recorded, cuts, plain_periods }
 import ./plan { Plan }
-import ./sample_plans { blocks_carried, blocks_recorded, cuts, plain_periods }
 
 // A line of a table, cut at its spaces.
 pub type Row = List<Text>
