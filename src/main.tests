@@ -1,423 +1,41 @@
-import system { FakeDisk, FakeEnv, FakeLog, FakeStdout }
 import ./legacy { BlockBits, Span }
 import ./plain_volumes { plain_periods }
 import ./plan { NamedObservation }
 import ./printed_commands { check_commands }
 import ./printed_report { follow_old_rule, follow_table, read_report, unavoidable_loss }
-import ./sample_plans { SamplePlan, busy_plan, mission_day, to_json }
+import ./sample_plans { SamplePlan, busy_plan, mission_day }
 import ./timeline { Recorder }
+import ./written_plans { to_json }
 
-const flyby: Str = embed "../examples/flyby.json"
+pub const flyby: Str = embed "../examples/flyby.json"
 
-with Env = FakeEnv.new(),
-  Fs, Disk = FakeDisk.new(),
-  Log = FakeLog.new(),
-  Stdout, Console = FakeStdout.new()
+with main
 
-fn run_on(plan: Str) -> u8 {
-  io.save("plan.json", plan)
-  Env.arguments = ["plan.json"]
+// Runs the command on a file that holds this text, and returns its exit code.
+pub fn run_on_json(source: Str, with_playback: Bool = false) -> u8 {
+  io.save("plan.json", source)
+  Env.arguments = if with_playback { ["--playback", "plan.json"] } else { ["plan.json"] }
   main()
 }
 
-test "only the new plan makes room for the flyby's pictures" {
-  expect run_on(flyby) == 0
-  expect Stdout.out == """
-    The new plan loses nothing.
-
-    Blocks to transmit
-    period  start   end  capacity  camera  radar
-         2   1000  1600       300     300      0
-         5   3000  4000      1000     800    200
-
-    Replay of the new plan
-    recorder  produced  sent  stored  lost  highest fill
-    camera        1100  1100       0     0         80.0%
-    radar          400   200     200     0         80.0%
-    (all)         1500  1300     200     0         80.0%
-
-    Replay of the old plan (fullest first)
-    recorder  produced  sent  stored  lost  highest fill
-    camera        1100   944      89    67        100.0%
-    radar          400   356      44     0         80.0%
-    (all)         1500  1300     133    67        100.0%
-
-    """
-}
-
-test "pictures that overflow an empty recorder are lost in their own period" {
-  expect run_on(flyby.replace("6400", "8008")) == 1
-  expect Stdout.out.starts_with("Loss cannot be avoided in period 4, from 2000 s to 3000 s.\n")
-  expect Stdout.out.contains("(all)         1701  1300     400     1        100.0%")
-}
-
-// The camera needs all of the first window, and is still 5 blocks short of room. The old rule gives
-// it only 25 of those 50 blocks. The magnetometer cuts that window in three, and pads a block.
-const short_window = """
-  \{
-    "block_bits": 8,
-    "recorders": [
-      \{"name": "camera", "capacity": 100, "stored": 60},
-      \{"name": "radar", "capacity": 50, "stored": 40},
-      \{"name": "mag", "capacity": 30}
-    ],
-    "observations": [
-      \{"recorder": "camera", "start": 60, "end": 70, "rate": 76},
-      \{"recorder": "mag", "start": 20, "end": 30, "rate": 10},
-      \{"recorder": "mag", "start": 100, "end": 110, "rate": 4}
-    ],
-    "windows": [\{"start": 80, "end": 100, "rate": 80}, \{"start": 0, "end": 50, "rate": 8}]
-  }
-  """
-
-test "when loss can't be avoided, the whole report is still printed" {
-  expect run_on(short_window) == 1
-  expect Stdout.out == """
-    Loss cannot be avoided in period 5, from 60 s to 70 s.
-
-    Blocks to transmit
-    period  start  end  capacity  camera  radar  mag
-         1      0   20        20      20      0    0
-         2     20   30        10      10      0    0
-         3     30   50        20      20      0    0
-         7     80  100       200     100     40   13
-
-    Replay of the new plan
-    recorder  produced  sent  stored  lost  highest fill
-    camera         155   150       0     5        100.0%
-    radar           40    40       0     0         80.0%
-    mag             18    13       5     0         43.3%
-    (all)          213   203       5     5        100.0%
-
-    Replay of the old plan (fullest first)
-    recorder  produced  sent  stored  lost  highest fill
-    camera         155   125       0    30        100.0%
-    radar           40    40       0     0         80.0%
-    mag             18    13       5     0         43.3%
-    (all)          213   178       5    30        100.0%
-
-    Blocks that the new plan loses
-    period  start  end  camera  radar  mag
-         5     60   70       5      0    0
-
-    """
-}
-
-test "every period that loses is listed, even without priorities" {
-  plan = """
-    \{
-      "block_bits": 8,
-      "recorders": [
-        \{"name": "camera", "capacity": 10, "stored": 4},
-        \{"name": "mag", "capacity": 10, "priority": 5}
-      ],
-      "observations": [
-        \{"recorder": "camera", "start": 0, "end": 10, "rate": 8},
-        \{"recorder": "camera", "start": 20, "end": 30, "rate": 8},
-        \{"recorder": "mag", "start": 20, "end": 30, "rate": 12}
-      ],
-      "windows": [\{"start": 10, "end": 15, "rate": 8}]
-    }
-    """
-
-  expect run_on(plan) == 1
-  expect Stdout.out == """
-    Loss cannot be avoided in period 1, from 0 s to 10 s.
-
-    Blocks to transmit
-    period  start  end  capacity  camera  mag
-         2     10   15         5       5    0
-
-    Replay of the new plan
-    recorder  produced  sent  stored  lost  highest fill
-    camera          24     5      10     9        100.0%
-    mag             15     0      10     5        100.0%
-    (all)           39     5      20    14        100.0%
-
-    Replay of the old plan (fullest first)
-    recorder  produced  sent  stored  lost  highest fill
-    camera          24     5      10     9        100.0%
-    mag             15     0      10     5        100.0%
-    (all)           39     5      20    14        100.0%
-
-    Blocks that the new plan loses
-    period  start  end  camera  mag
-         1      0   10       4    0
-         4     20   30       5    5
-
-    """
-}
-
-test "the health recorder is saved at the camera's cost" {
-  plan = """
-    \{
-      "block_bits": 8,
-      "recorders": [
-        \{"name": "camera", "capacity": 100, "stored": 90},
-        \{"name": "health", "capacity": 20, "stored": 10, "priority": 1}
-      ],
-      "observations": [
-        \{"recorder": "camera", "start": 30, "end": 40, "rate": 32},
-        \{"recorder": "health", "start": 30, "end": 40, "rate": 16}
-      ],
-      "windows": [\{"start": 0, "end": 30, "rate": 8}]
-    }
-    """
-
-  expect run_on(plan) == 1
-  expect Stdout.out == """
-    Loss cannot be avoided in period 2, from 30 s to 40 s.
-
-    Blocks to transmit
-    period  start  end  capacity  camera  health
-         1      0   30        30      20      10
-
-    Replay of the new plan
-    recorder  produced  sent  stored  lost  highest fill
-    camera         130    20     100    10        100.0%
-    health          30    10      20     0        100.0%
-    (all)          160    30     120    10        100.0%
-
-    Replay of the old plan (fullest first)
-    recorder  produced  sent  stored  lost  highest fill
-    camera         130    30     100     0        100.0%
-    health          30     0      20    10        100.0%
-    (all)          160    30     120    10        100.0%
-
-    By priority
-    priority  produced  new lost  old lost  new fill  old fill
-           1        30         0        10    100.0%    100.0%
-           5       130        10         0    100.0%    100.0%
-
-    Blocks that the new plan loses
-    period  start  end  camera  health
-         2     30   40      10       0
-
-    """
-}
-
-test "a second line says when the new plan loses sooner than it has to" {
-  plan = """
-    \{
-      "block_bits": 8,
-      "recorders": [
-        \{"name": "camera", "capacity": 20, "stored": 20, "priority": 9},
-        \{"name": "radar", "capacity": 20, "stored": 20, "priority": 2}
-      ],
-      "observations": [
-        \{"recorder": "camera", "start": 10, "end": 20, "rate": 8},
-        \{"recorder": "radar", "start": 20, "end": 30, "rate": 8}
-      ],
-      "windows": [\{"start": 0, "end": 10, "rate": 8}]
-    }
-    """
-
-  expect run_on(plan) == 1
-  expect Stdout.out == """
-    Loss cannot be avoided in period 3, from 20 s to 30 s.
-    To save more important data, the new plan first loses in period 2, from 10 s to 20 s.
-
-    Blocks to transmit
-    period  start  end  capacity  camera  radar
-         1      0   10        10       0     10
-
-    Replay of the new plan
-    recorder  produced  sent  stored  lost  highest fill
-    camera          30     0      20    10        100.0%
-    radar           30    10      20     0        100.0%
-    (all)           60    10      40    10        100.0%
-
-    Replay of the old plan (fullest first)
-    recorder  produced  sent  stored  lost  highest fill
-    camera          30     5      20     5        100.0%
-    radar           30     5      20     5        100.0%
-    (all)           60    10      40    10        100.0%
-
-    By priority
-    priority  produced  new lost  old lost  new fill  old fill
-           2        30         0         5    100.0%    100.0%
-           9        30        10         5    100.0%    100.0%
-
-    Blocks that the new plan loses
-    period  start  end  camera  radar
-         2     10   20      10      0
-
-    """
-}
-
-test "what the important recorders leave of a window puts off the first loss" {
-  plan = """
-    \{
-      "block_bits": 8,
-      "recorders": [
-        \{"name": "camera", "capacity": 20, "stored": 20, "priority": 7},
-        \{"name": "radar", "capacity": 20, "stored": 20, "priority": 7},
-        \{"name": "mag", "capacity": 10, "stored": 10},
-        \{"name": "health", "capacity": 10, "stored": 10, "priority": 1}
-      ],
-      "observations": [
-        \{"recorder": "camera", "start": 20, "end": 26, "rate": 8},
-        \{"recorder": "radar", "start": 30, "end": 38, "rate": 8},
-        \{"recorder": "mag", "start": 40, "end": 43, "rate": 8},
-        \{"recorder": "health", "start": 40, "end": 44, "rate": 8}
-      ],
-      "windows": [\{"start": 0, "end": 13, "rate": 8}]
-    }
-    """
-
-  expect run_on(plan) == 1
-  expect Stdout.out == """
-    Loss cannot be avoided in period 5, from 30 s to 38 s.
-
-    Blocks to transmit
-    period  start  end  capacity  camera  radar  mag  health
-         1      0   13        13       6      0    3       4
-
-    Replay of the new plan
-    recorder  produced  sent  stored  lost  highest fill
-    camera          26     6      20     0        100.0%
-    radar           28     0      20     8        100.0%
-    mag             13     3      10     0        100.0%
-    health          14     4      10     0        100.0%
-    (all)           81    13      60     8        100.0%
-
-    Replay of the old plan (fullest first)
-    recorder  produced  sent  stored  lost  highest fill
-    camera          26     5      20     1        100.0%
-    radar           28     4      20     4        100.0%
-    mag             13     2      10     1        100.0%
-    health          14     2      10     2        100.0%
-    (all)           81    13      60     8        100.0%
-
-    By priority
-    priority  produced  new lost  old lost  new fill  old fill
-           1        14         0         2    100.0%    100.0%
-           5        13         0         1    100.0%    100.0%
-           7        54         8         5    100.0%    100.0%
-
-    Blocks that the new plan loses
-    period  start  end  camera  radar  mag  health
-         5     30   38       0      8    0       0
-
-    """
-}
-
-test "without loss, the highest fill comes first, and then the most important" {
-  plan = """
-    \{
-      "block_bits": 8,
-      "recorders": [
-        \{"name": "camera", "capacity": 100, "stored": 50, "priority": 9},
-        \{"name": "radar", "capacity": 50, "stored": 20},
-        \{"name": "health", "capacity": 40, "stored": 20, "priority": 1}
-      ],
-      "observations": [
-        \{"recorder": "camera", "start": 40, "end": 50, "rate": 64},
-        \{"recorder": "radar", "start": 40, "end": 50, "rate": 24},
-        \{"recorder": "health", "start": 40, "end": 50, "rate": 8}
-      ],
-      "windows": [\{"start": 0, "end": 33, "rate": 16}]
-    }
-    """
-
-  expect run_on(plan) == 0
-  expect Stdout.out == """
-    The new plan loses nothing.
-
-    Blocks to transmit
-    period  start  end  capacity  camera  radar  health
-         1      0   33        66      50     10       6
-
-    Replay of the new plan
-    recorder  produced  sent  stored  lost  highest fill
-    camera         130    50      80     0         80.0%
-    radar           50    10      40     0         80.0%
-    health          30     6      24     0         60.0%
-    (all)          210    66     144     0         80.0%
-
-    Replay of the old plan (fullest first)
-    recorder  produced  sent  stored  lost  highest fill
-    camera         130    37      93     0         93.0%
-    radar           50    14      36     0         72.0%
-    health          30    15      15     0         50.0%
-    (all)          210    66     144     0         93.0%
-
-    By priority
-    priority  produced  new lost  old lost  new fill  old fill
-           1        30         0         0     60.0%     50.0%
-           5        50         0         0     80.0%     72.0%
-           9       130         0         0     80.0%     93.0%
-
-    """
-}
-
-test "with loss, the other priorities' fills are still lowered in order" {
-  plan = """
-    \{
-      "block_bits": 8,
-      "recorders": [
-        \{"name": "camera", "capacity": 10, "priority": 1},
-        \{"name": "radar", "capacity": 40, "stored": 20, "priority": 3},
-        \{"name": "mag", "capacity": 40, "stored": 20, "priority": 2}
-      ],
-      "observations": [
-        \{"recorder": "camera", "start": 30, "end": 45, "rate": 8},
-        \{"recorder": "radar", "start": 30, "end": 45, "rate": 8},
-        \{"recorder": "mag", "start": 30, "end": 45, "rate": 8}
-      ],
-      "windows": [\{"start": 0, "end": 20, "rate": 8}]
-    }
-    """
-
-  expect run_on(plan) == 1
-  expect Stdout.out == """
-    Loss cannot be avoided in period 3, from 30 s to 45 s.
-
-    Blocks to transmit
-    period  start  end  capacity  camera  radar  mag
-         1      0   20        20       0      5   15
-
-    Replay of the new plan
-    recorder  produced  sent  stored  lost  highest fill
-    camera          15     0      10     5        100.0%
-    radar           35     5      30     0         75.0%
-    mag             35    15      20     0         50.0%
-    (all)           85    20      60     5        100.0%
-
-    Replay of the old plan (fullest first)
-    recorder  produced  sent  stored  lost  highest fill
-    camera          15     0      10     5        100.0%
-    radar           35    10      25     0         62.5%
-    mag             35    10      25     0         62.5%
-    (all)           85    20      60     5        100.0%
-
-    By priority
-    priority  produced  new lost  old lost  new fill  old fill
-           1        15         5         5    100.0%    100.0%
-           2        35         0         0     50.0%     62.5%
-           3        35         0         0     75.0%     62.5%
-
-    Blocks that the new plan loses
-    period  start  end  camera  radar  mag
-         3     30   45       5      0    0
-
-    """
+pub fn run_on(plan: Plan, with_playback: Bool = false) -> u8 {
+  run_on_json(to_json(plan), with_playback)
 }
 
 test "a mistake in the plan is reported, and nothing is printed" {
-  expect run_on(flyby.replace(`"start": 3000`, `"start": 1500`)) == 2
+  expect run_on_json(flyby.replace(`"start": 3000`, `"start": 1500`)) == 2
   expect Stdout.out == "" and Log.lines == ["downlink: two windows overlap at 1500 s"]
 }
 
 test "a priority that isn't a whole number from 1 to 9 is refused by name" {
   number = each("0", "10", "-1", "2.5", "4294967297", "1e30")
-  expect run_on(flyby.replace(`"stored": 300`, "\"priority\": {number}")) == 2
+  expect run_on_json(flyby.replace(`"stored": 300`, "\"priority\": {number}")) == 2
   expect Stdout.out == "" and Log.lines[0].contains("priority")
 }
 
 test "carrying out the printed amounts does just what the report says" (sample: SamplePlan) {
   plan = sample.plan()
-  exit_code = run_on(to_json(plan))
+  exit_code = run_on(plan)
   if plain_periods(plan) is none {
     expect exit_code == 2 and Stdout.out == ""
     return
@@ -437,56 +55,14 @@ test "carrying out the printed amounts does just what the report says" (sample: 
   if unavoidable_loss(plan) is some(p) { expect old_probe.first_loss is some(old_p) and old_p <= p }
 }
 
-// The next two tests are examples of NOTES.md's rules about parts of a block.
-
-test "a window that's cut in the middle of a block carries one fewer" {
-  plan = """
-    \{
-      "block_bits": 100,
-      "recorders": [\{"name": "camera", "capacity": 10, "stored": 10}, \{"name": "mag", "capacity": 9}],
-      "observations": [
-        \{"recorder": "mag", "start": 0, "end": 10, "rate": 1},
-        \{"recorder": "camera", "start": 100, "end": 110, "rate": 100}
-      ],
-      "windows": [\{"start": 0, "end": 100, "rate": 10}]
-    }
-    """
-
-  expect run_on(plan) == 0
-  expect run_on(plan.replace(`"end": 10,`, `"end": 5,`)) == 1
-}
-
-test "a block can be sent while it's being recorded, but not with link time from before" {
-  plan = """
-    \{
-      "block_bits": 100,
-      "recorders": [\{"name": "mag", "capacity": 1}],
-      "observations": [
-        \{"recorder": "mag", "start": 0, "end": 10, "rate": 1},
-        \{"recorder": "mag", "start": 20, "end": 30, "rate": 1}
-      ],
-      "windows": [\{"start": 0, "end": 10, "rate": 10}]
-    }
-    """
-
-  expect run_on(plan) == 0
-  expect run_on(plan.replace(`"mag", "start": 0`, `"mag", "start": 9`)) == 1
-}
-
-fn run_playback_on(plan: Str) -> u8 {
-  io.save("plan.json", plan)
-  Env.arguments = ["--playback", "plan.json"]
-  main()
-}
-
 // Returns the table that --playback adds. The option mustn't change anything else.
 fn playback_table(plan: Str, exit_code: u8) -> Text {
   Stdout.out.clear()
-  expect run_on(plan) == exit_code
+  expect run_on_json(plan) == exit_code
   before = "{Stdout.out.utf8_lossy()}\nPlayback commands\n"
 
   Stdout.out.clear()
-  expect run_playback_on(plan) == exit_code
+  expect run_on_json(plan, with_playback: true) == exit_code
   expect Stdout.out.starts_with(before) and Log.lines.is_empty()
   Stdout.out[before.size..].utf8_lossy()
 }
@@ -655,7 +231,7 @@ test "a plan that's refused gets no commands" {
     }
     """
 
-  expect run_playback_on(plan) == 2
+  expect run_on_json(plan, with_playback: true) == 2
   expect Stdout.out == "" and Log.lines == ["downlink: two windows overlap at 9 s"]
 }
 
@@ -773,9 +349,9 @@ test "the commands are exact with any 32-bit numbers" (
 }
 
 fn expect_right_commands(plan: Plan) {
-  exit_code = run_on(to_json(plan))
+  exit_code = run_on(plan)
   if plain_periods(plan) is none {
-    expect run_playback_on(to_json(plan)) == 2 and Stdout.out == ""
+    expect run_on(plan, with_playback: true) == 2 and Stdout.out == ""
     return
   }
 
@@ -1090,7 +666,12 @@ test "a name that's empty, padded or has a control character is refused, and is 
     }
     """
 
-  exit_code = if each(true, false) { run_playback_on(plan) } else { run_on(plan) }
+  exit_code = if each(true, false) {
+    run_on_json(plan, with_playback: true)
+  } else {
+    run_on_json(plan)
+  }
+
   expect exit_code == 2 and Stdout.out == ""
   expect Log.lines.size == 1 and Log.lines[0].contains("name {shown}")
 }

@@ -1,8 +1,9 @@
 import ./legacy { BlockBits }
 import ./plain_volumes { plain_periods }
 import ./plan { NamedObservation }
-import ./sample_plans { SamplePlan, to_json }
+import ./sample_plans { SamplePlan }
 import ./timeline { Period, Recorder }
+import ./written_plans { to_json }
 
 const example = """
   \{

@@ -136,30 +136,3 @@ pub fn mission_day(seed: u64, block_bits: BlockBits) -> Plan {
   window = Span { start: 0, end: 86_400, rate: u32(15_001 + 10_000 * rng.below(8)) }
   Plan { block_bits, recorders, observations, windows: [window] }
 }
-
-// Writes the plan as README.md describes it.
-pub fn to_json(plan: Plan) -> Text {
-  recorders = plan.recorders.map(recorder => {
-    stored = if recorder.stored == 0 { "" } else { ", \"stored\": {recorder.stored}" }
-    priority = if recorder.priority == 5 { "" } else { ", \"priority\": {recorder.priority}" }
-    "\{\"name\": \"{recorder.name}\", \"capacity\": {recorder.capacity}{stored}{priority}}"
-  })
-
-  observations = plan.observations.map(observation => {
-    NamedObservation { recorder, start, end, rate } = observation
-    "\{\"recorder\": \"{recorder}\", \"start\": {start}, \"end\": {end}, \"rate\": {rate}}"
-  })
-
-  windows = plan.windows.map(window => {
-    "\{\"rate\": {window.rate}, \"end\": {window.end}, \"start\": {window.start}}"
-  })
-
-  """
-    \{
-      "windows": [{windows.join(", ")}],
-      "observations": [{observations.join(", ")}],
-      "recorders": [{recorders.join(", ")}],
-      "block_bits": {plan.block_bits}
-    }
-    """
-}
