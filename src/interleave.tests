@@ -1,6 +1,7 @@
 // Examples of commands that take turns, from running the whole command.
 import ./main { playback_table }
 import ./plan { Plan }
+import ./whole_runs { expect_no_warning }
 import ./written_plans { observation, plan_of, recorder, window }
 
 with main
@@ -73,6 +74,25 @@ test "on a fast link, a second pause keeps a command from running ahead" {
          1  9.999  10.000    camera      70
 
     """
+}
+
+test "a billion blocks aren't chosen one at a time while two slow recorders are full" {
+  plan = plan_of(
+    [
+      recorder("health", capacity: 1, stored: 1, priority: 1),
+      recorder("mag", capacity: 1, stored: 1, priority: 1),
+      recorder("camera", capacity: 1_000_000_000, stored: 1_000_000_000),
+    ],
+    [
+      observation("health", 0, 100, rate: 1),
+      observation("mag", 0, 100, rate: 1),
+      observation("camera", 0, 100, rate: 1_000_000_000),
+    ],
+    [window(0, 100, rate: 1_000_000_000)],
+    block_bits: 100,
+  )
+
+  expect_no_warning(plan)
 }
 
 // The limit on commands, and the warning.
