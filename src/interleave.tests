@@ -60,6 +60,28 @@ test "a window that's rearranged loses nothing by it" {
     """
 }
 
+test "a small recorder that never stops takes turns with a large one" {
+  plan = plan_of(
+    [recorder("health", capacity: 10, priority: 1), recorder("camera", capacity: 200, stored: 150)],
+    [observation("health", 0, 40, rate: 8)],
+    [window(0, 40, rate: 40)],
+  )
+
+  expect playback_table(plan, exit_code: 0) == """
+    window   start     end  recorder  blocks
+         1   2.000   2.400    health       2
+         1   2.400  12.000    camera      48
+         1  12.000  14.400    health      12
+         1  14.400  24.000    camera      48
+         1  24.000  26.400    health      12
+         1  26.400  36.000    camera      48
+         1  36.000  38.400    health      12
+         1  38.400  39.600    camera       6
+         1  39.600  40.000    health       2
+
+    """
+}
+
 // One command would have to start at 8.5714 s. From 8.571 s it would get four blocks ahead.
 test "on a fast link, a second pause keeps a command from running ahead" {
   plan = plan_of(
@@ -133,6 +155,24 @@ test "each window that would need more gets a warning, in order" {
     window     start       end  recorder  blocks
          1     0.000   200.100    camera    2001
          2  2001.000  2201.100    camera    2001
+
+    Warning: the commands for window 1 can lose blocks or run ahead of a recording.
+    Warning: the commands for window 2 can lose blocks or run ahead of a recording.
+
+    """
+}
+
+test "a plan that loses blocks between its windows gets its warnings too" {
+  plan = plan_of(
+    [recorder("camera", capacity: 1)],
+    [observation("camera", 0, 30, rate: 8000)],
+    [window(20, 30, rate: 80_000), window(0, 10, rate: 80_000)],
+  )
+
+  expect playback_table(plan, exit_code: 1) == """
+    window   start     end  recorder  blocks
+         1   0.000   1.000    camera   10000
+         2  20.000  21.000    camera   10001
 
     Warning: the commands for window 1 can lose blocks or run ahead of a recording.
     Warning: the commands for window 2 can lose blocks or run ahead of a recording.

@@ -1,6 +1,7 @@
-// Helpers that run the whole command, and tests of the plans that it refuses. Its output is tested
-// in report.tests, playback.tests, interleave.tests and whole_runs.tests.
-import ./written_plans { plan_of, recorder, to_json, window }
+// Helpers that run the whole command, and tests of how it reads a plan or refuses one. Its output
+// is tested in report.tests, playback.tests, interleave.tests and whole_runs.tests.
+import system { FakeStdin }
+import ./written_plans { observation, plan_of, recorder, to_json, window }
 
 pub const flyby: Str = embed "../examples/flyby.json"
 
@@ -29,9 +30,38 @@ pub fn playback_table(plan: Plan, exit_code: u8) -> Text {
   Stdout.out[before.size..].utf8_lossy()
 }
 
+test "a plan can come from standard input" with Stdin = FakeStdin.new(flyby) {
+  expect run_on_json(flyby) == 0
+  report = Stdout.out.utf8_lossy()
+
+  Stdout.out.clear()
+  Env.arguments = ["--playback", "-"]
+  expect main() == 0
+  expect Stdout.out == """
+    {report}
+    Playback commands
+    window     start       end  recorder  blocks
+         1  1000.000  1600.000    camera     300
+         2  3000.000  3800.000    camera     800
+         2  3800.000  4000.000     radar     200
+
+    """
+}
+
 test "a mistake in the plan is reported, and nothing is printed" {
   expect run_on_json(flyby.replace(`"start": 3000`, `"start": 1500`)) == 2
   expect Stdout.out == "" and Log.lines == ["downlink: two windows overlap at 1500 s"]
+}
+
+test "an observation has to spell its recorder's name exactly" {
+  plan = plan_of(
+    [recorder("camera", capacity: 10)],
+    [observation("Camera", 0, 10, rate: 8)],
+    [window(0, 10, rate: 8)],
+  )
+
+  expect run_on(plan) == 2
+  expect Stdout.out == "" and Log.lines == ["downlink: there's no recorder named Camera"]
 }
 
 test "a priority that isn't a whole number from 1 to 9 is refused by name" {

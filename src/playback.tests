@@ -75,6 +75,27 @@ test "recorders that share a priority go as listed, and times are rounded down" 
     """
 }
 
+test "on a fast link, several commands can have the same printed start" {
+  plan = plan_of(
+    [
+      recorder("health", capacity: 1, stored: 1, priority: 1),
+      recorder("mag", capacity: 1, stored: 1, priority: 2),
+      recorder("camera", capacity: 1000, stored: 1000),
+    ],
+    [],
+    [window(0, 1, rate: 20_000_000)],
+    block_bits: 8000,
+  )
+
+  expect playback_table(plan, exit_code: 0) == """
+    window  start    end  recorder  blocks
+         1  0.000  0.000    health       1
+         1  0.000  0.000       mag       1
+         1  0.000  0.400    camera    1000
+
+    """
+}
+
 test "windows are numbered in order of time, even those that touch or send nothing" {
   plan = plan_of(
     [recorder("camera", capacity: 50)],
@@ -260,6 +281,21 @@ test "with no time for a pause, a less important recorder uses the time before t
          1  28.000  30.000     radar      10
          2
     """)
+}
+
+test "a command in a later run waits for its recording" {
+  plan = plan_of(
+    [recorder("camera", capacity: 40, stored: 12), recorder("radar", capacity: 40, priority: 1)],
+    [observation("radar", 20, 30, rate: 16)],
+    [window(0, 30, rate: 32)],
+  )
+
+  expect playback_table(plan, exit_code: 0) == """
+    window   start     end  recorder  blocks
+         1   0.000   3.000    camera      12
+         1  25.000  30.000     radar      20
+
+    """
 }
 
 test "a command doesn't come before its blocks are recorded, and other windows are as usual" {

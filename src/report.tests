@@ -126,6 +126,61 @@ test "every period that loses is listed, even without priorities" {
     """
 }
 
+test "a recorder can be named (all), and the total comes last" {
+  plan = plan_of(
+    [recorder("(all)", capacity: 8, stored: 2)],
+    [observation("(all)", 0, 10, rate: 3), observation("(all)", 5, 15, rate: 5)],
+    [window(3, 12, rate: 7)],
+  )
+
+  expect run_on(plan) == 0
+  expect Stdout.out == """
+    The new plan loses nothing.
+
+    Blocks to transmit
+    period  start  end  capacity  (all)
+         2      3    5         1      1
+         3      5   10         4      4
+         4     10   12         1      1
+
+    Replay of the new plan
+    recorder  produced  sent  stored  lost  highest fill
+    (all)           13     6       7     0         87.5%
+    (all)           13     6       7     0         87.5%
+
+    Replay of the old plan (fullest first)
+    recorder  produced  sent  stored  lost  highest fill
+    (all)           13     6       7     0         87.5%
+    (all)           13     6       7     0         87.5%
+
+    """
+}
+
+test "a plan with no recorders still has its tables" {
+  plan = plan_of([], [], [window(0, 10, rate: 8)])
+
+  expect run_on(plan, with_playback: true) == 0
+  expect Stdout.out == """
+    The new plan loses nothing.
+
+    Blocks to transmit
+    period  start  end  capacity
+         1      0   10        10
+
+    Replay of the new plan
+    recorder  produced  sent  stored  lost  highest fill
+    (all)            0     0       0     0          0.0%
+
+    Replay of the old plan (fullest first)
+    recorder  produced  sent  stored  lost  highest fill
+    (all)            0     0       0     0          0.0%
+
+    Playback commands
+    window  start  end  recorder  blocks
+
+    """
+}
+
 // Parts of a block.
 
 test "a window that's cut in the middle of a block carries one fewer" {
