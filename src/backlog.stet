@@ -1,8 +1,8 @@
 // What one recorder has to send in a run of a window's periods, and when it can and must.
-import ./command_checks { Amounts }
 import ./commands { Ticks, ticks_at, ticks_for }
 import ./legacy { Span }
-import ./volumes { periods_during }
+import ./run { ReplayedSchedule }
+import ./timeline { periods_during }
 
 // One period, in blocks. Each total is from the start of the run to the end of this period.
 data Stage {
@@ -26,12 +26,12 @@ pub type Backlog {
   overflowed: Ticks,  // When its last command started, rounded up.
 }
 
-pub fn Backlog.new(r: Size, span: Span, amounts: Amounts, overflowed: Ticks) -> Backlog {
-  proved require amounts.are_checked()
+pub fn Backlog.new(r: Size, span: Span, replayed: ReplayedSchedule, overflowed: Ticks) -> Backlog {
+  proved require replayed.are_checked()
 
-  Amounts { block_bits, timeline, schedule, accounts } = amounts
+  ReplayedSchedule { block_bits, timeline, schedule, accounts } = replayed
   (from, to) = periods_during(timeline.periods, span.start, span.end)
-  var stages = List<Stage>(), produced = amounts.level_before(r, from), lost = 0, amount = 0
+  var stages = List<Stage>(), produced = replayed.level_before(r, from), lost = 0, amount = 0
   for p in from..to {
     (period, loss) = (timeline.periods[p], accounts[r].losses[p])
     produced += period.recorded[r]

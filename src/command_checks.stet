@@ -6,42 +6,24 @@ import ./command_rules {
 }
 import ./commands { Command, Ticks, ticks_at, ticks_for }
 import ./legacy { BlockBits, Span }
-import ./plan { are_consecutive }
-import ./replay { Account, are_accounts_of }
+import ./replay { Account }
 import ./rules { blocks_are_conserved }
-import ./timeline { Schedule, Timeline }
-import ./volumes { periods_during }
-
-// What the commands have to carry out: a schedule, and the accounts from its replay.
-pub data Amounts {
-  block_bits: BlockBits,
-  timeline: read Timeline,
-  schedule: read Schedule,
-  accounts: [Account],
-}
-
-pub spec fn Amounts.are_checked(self) -> Bool {
-  are_consecutive(@timeline.periods) and are_accounts_of(@accounts, @timeline, @schedule)
-}
-
-// The blocks that the replay has recorder r holding when period p begins.
-pub fn Amounts.level_before(self, r: Size, p: Size) -> Int {
-  if p == 0 { @timeline.recorders[r].stored } else { @accounts[r].levels[p - 1] }
-}
+import ./run { ReplayedSchedule }
+import ./timeline { periods_during }
 
 // `span` is a window, or a run of its periods.
-pub fn carry_out(commands: [Command], span: Span, amounts: Amounts) -> Bool {
-  proved require amounts.are_checked()
+pub fn commands_hold(commands: [Command], span: Span, replayed: ReplayedSchedule) -> Bool {
+  proved require replayed.are_checked()
   claim if result {
-    are_commands_for(commands, span, amounts.block_bits, amounts.timeline, amounts.schedule)
+    are_commands_for(commands, span, replayed.block_bits, replayed.timeline, replayed.schedule)
   }
 
-  fit_in(commands, span, amounts) and follow_replay(commands, span, amounts)
+  fit_in(commands, span, replayed) and follow_replay(commands, span, replayed)
 }
 
-fn fit_in(commands: [Command], span: Span, amounts: Amounts) -> Bool {
+fn fit_in(commands: [Command], span: Span, replayed: ReplayedSchedule) -> Bool {
   claim if result {
-    lie_inside(commands, span, amounts.block_bits)
+    lie_inside(commands, span, replayed.block_bits)
       and are_in_order(commands)
       and start_as_printed(commands, span)
   }
@@ -51,8 +33,8 @@ fn fit_in(commands: [Command], span: Span, amounts: Amounts) -> Bool {
     invariant free_from >= tick_of(span, span.start) and are_in_order(commands[..at])
 
     Command { recorder, blocks, start, end } = command
-    if recorder >= amounts.accounts.size or blocks <= 0 { return false }
-    if start < free_from or end != start + ticks_for(blocks, amounts.block_bits) { return false }
+    if recorder >= replayed.accounts.size or blocks <= 0 { return false }
+    if start < free_from or end != start + ticks_for(blocks, replayed.block_bits) { return false }
     follows_pause = at == 0 or start != commands[at - 1].end
     if follows_pause and (span.rate == 0 or start % span.rate != 0) { return false }
     free_from = end
@@ -61,15 +43,15 @@ fn fit_in(commands: [Command], span: Span, amounts: Amounts) -> Bool {
   free_from <= ticks_at(span, span.end)
 }
 
-fn follow_replay(commands: [Command], span: Span, amounts: Amounts) -> Bool {
-  proved require amounts.are_checked()
-  proved require lie_inside(commands, span, amounts.block_bits), are_in_order(commands)
+fn follow_replay(commands: [Command], span: Span, replayed: ReplayedSchedule) -> Bool {
+  proved require replayed.are_checked()
+  proved require lie_inside(commands, span, replayed.block_bits), are_in_order(commands)
   proved require start_as_printed(commands, span)
   claim if result {
-    are_commands_for(commands, span, amounts.block_bits, amounts.timeline, amounts.schedule)
+    are_commands_for(commands, span, replayed.block_bits, replayed.timeline, replayed.schedule)
   }
 
-  Amounts { block_bits, timeline, schedule, accounts } = amounts
+  ReplayedSchedule { block_bits, timeline, schedule, accounts } = replayed
   (from, to) = periods_during(timeline.periods, span.start, span.end)
   proof amounts_outside_are_left_out(timeline, schedule, span, 0, from)
 

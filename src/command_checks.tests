@@ -1,6 +1,6 @@
 import ./replay { replay }
 import ./samples { timeline_of }
-import ./timeline { Blocks }
+import ./timeline { Blocks, Schedule, Timeline }
 
 // Each command is a recorder, its blocks and its start, in bits. A block has 10, and a period 40.
 fn accepts(
@@ -16,7 +16,7 @@ fn accepts(
   })
 
   window = Span { start: 0, end: u32(timeline.periods.size), rate }
-  carry_out(commands, window, Amounts { block_bits: 10, timeline, schedule, accounts })
+  commands_hold(commands, window, ReplayedSchedule { block_bits: 10, timeline, schedule, accounts })
 }
 
 fn accepts_two_each(rows: [(Size, Int, Int)]) -> Bool {

@@ -1,12 +1,12 @@
 // Looks for safe commands, for a window in which gathered ones aren't. It goes forward in time, and
 // puts off each command for as long as it can, so that the commands are long and few.
 import ./backlog { Backlog }
-import ./command_checks { Amounts, carry_out }
+import ./command_checks { commands_hold }
 import ./commands { Command, Ticks, push_or_join, ticks_at, ticks_for }
 import ./legacy { Span }
+import ./run { ReplayedSchedule }
 import ./safety { Gauge }
-import ./timeline { Period }
-import ./volumes { periods_during }
+import ./timeline { Period, periods_during }
 
 // For one recorder in one period.
 const most_commands = 1000
@@ -18,21 +18,21 @@ const most_periods_at_once = 32
 const far_off: Ticks = i128.max_value()
 
 // Returns none if it finds no safe commands.
-pub fn interleave(window: Span, amounts: Amounts) -> List<Command>? {
-  proved require amounts.are_checked()
+pub fn interleave(window: Span, replayed: ReplayedSchedule) -> List<Command>? {
+  proved require replayed.are_checked()
 
-  if needs_too_many(window, amounts) { return none }
-  var joined = List<Command>(), gauges = safety.gauges_before(window, amounts)
-  if add_run(edit joined, edit gauges, window, amounts) { joined } else { none }
+  if needs_too_many(window, replayed) { return none }
+  var joined = List<Command>(), gauges = safety.gauges_before(window, replayed)
+  if add_run(edit joined, edit gauges, window, replayed) { joined } else { none }
 }
 
 // Whether a recorder is so small that searching would be a waste of time. In a period it has to
 // send all that would take it above its highest fill, and each command drains it by less than a
 // block over its capacity.
-fn needs_too_many(window: Span, amounts: Amounts) -> Bool {
-  proved require amounts.are_checked()
+fn needs_too_many(window: Span, replayed: ReplayedSchedule) -> Bool {
+  proved require replayed.are_checked()
 
-  Amounts { timeline, accounts, .. } = amounts
+  ReplayedSchedule { timeline, accounts, .. } = replayed
   (from, to) = periods_during(timeline.periods, window.start, window.end)
   for p in from..to {
     Period { downlink, recorded, .. } = timeline.periods[p]
@@ -52,17 +52,17 @@ fn add_run(
   edit joined: List<Command>,
   edit gauges: List<Gauge>,
   span: Span,
-  amounts: Amounts,
+  replayed: ReplayedSchedule,
 ) -> Bool {
-  proved require amounts.are_checked()
+  proved require replayed.are_checked()
 
-  periods = amounts.timeline.periods
+  periods = replayed.timeline.periods
   (from, to) = periods_during(periods, span.start, span.end)
   if to - from <= most_periods_at_once {
     for margin_use in MarginUse.all {
-      proposed = lay_out(span, amounts, gauges, margin_use) else continue
-      if not carry_out(proposed, span, amounts) { continue }
-      gauges = safety.follow(proposed, span, amounts, gauges) else continue
+      proposed = lay_out(span, replayed, gauges, margin_use) else continue
+      if not commands_hold(proposed, span, replayed) { continue }
+      gauges = safety.follow(proposed, span, replayed, gauges) else continue
       for command in proposed { push_or_join(edit joined, command) }
       return true
     }
@@ -70,8 +70,8 @@ fn add_run(
 
   middle = periods[(from + to) / 2].start
   to - from > 1
-    and add_run(edit joined, edit gauges, Span { ..span, end: middle }, amounts)
-    and add_run(edit joined, edit gauges, Span { ..span, start: middle }, amounts)
+    and add_run(edit joined, edit gauges, Span { ..span, end: middle }, replayed)
+    and add_run(edit joined, edit gauges, Span { ..span, start: middle }, replayed)
 }
 
 // How much use is made of the margin for safety, which is just under a block, in order of
@@ -90,17 +90,22 @@ type Layout {
 // `at` is a position in the list of backlogs.
 type Step = send(at: Size, blocks: Int) | wait(until: Ticks)
 
-fn lay_out(span: Span, amounts: Amounts, gauges: [Gauge], margin_use: MarginUse) -> List<Command>? {
-  proved require amounts.are_checked()
+fn lay_out(
+  span: Span,
+  replayed: ReplayedSchedule,
+  gauges: [Gauge],
+  margin_use: MarginUse,
+) -> List<Command>? {
+  proved require replayed.are_checked()
 
-  timeline = amounts.timeline
+  timeline = replayed.timeline
   (from, to) = periods_during(timeline.periods, span.start, span.end)
   var layout = Layout {
-    block: ticks_for(1, amounts.block_bits),
+    block: ticks_for(1, replayed.block_bits),
     millisecond: span.rate,
     now: ticks_at(span, span.start),
     period_ends: timeline.periods[from..to].map(period => ticks_at(span, period.end)),
-    backlogs: timeline.by_priority().map(r => Backlog(r, span, amounts, gauges[r].extra_loss())),
+    backlogs: timeline.by_priority().map(r => Backlog(r, span, replayed, gauges[r].extra_loss())),
   }
 
   var chosen = List<Command>(), counts = List.filled(gauges.size, 0)

@@ -1,15 +1,15 @@
 // Turns the new plan's amounts, which come period by period, into commands for each window.
 import ./best_plan { BestPlan }
-import ./command_checks { Amounts, carry_out }
+import ./command_checks { commands_hold }
 import ./command_rules { is_playback_of }
 import ./commands { Command, WindowCommands, push_or_join, ticks_at, ticks_for }
 import ./interleave { interleave }
 import ./legacy { Span }
 import ./plan { Plan, are_consecutive, has_windows_apart }
 import ./replay { are_accounts_of }
+import ./run { ReplayedSchedule }
 import ./safety { are_safe }
-import ./timeline { Period, Timeline }
-import ./volumes { periods_during }
+import ./timeline { Period, Timeline, periods_during }
 
 // In order of preference. A pause lets a recorder record the blocks that it has to send.
 type Pace = back_to_back | with_pauses
@@ -21,33 +21,35 @@ pub fn commands_for(plan: Plan, timeline: Timeline, new_plan: BestPlan) -> List<
   claim is_playback_of(result, plan, timeline, new_plan.schedule)
 
   BestPlan { schedule, accounts, .. } = new_plan
-  amounts = Amounts { block_bits: plan.block_bits, timeline, schedule, accounts }
+  replayed = ReplayedSchedule { block_bits: plan.block_bits, timeline, schedule, accounts }
   plan.windows_in_order().map(window => {
-    proposed = propose(window, amounts)
-    if not carry_out(proposed, window, amounts) { panic("the commands failed their check") }
-    WindowCommands { window, commands: proposed, is_safe: are_safe(proposed, window, amounts) }
+    proposed = propose(window, replayed)
+    if not commands_hold(proposed, window, replayed) { panic("the commands failed their check") }
+    WindowCommands { window, commands: proposed, is_safe: are_safe(proposed, window, replayed) }
   })
 }
 
-fn propose(window: Span, amounts: Amounts) -> List<Command> {
-  proved require amounts.are_checked()
+fn propose(window: Span, replayed: ReplayedSchedule) -> List<Command> {
+  proved require replayed.are_checked()
 
-  layouts = Pace.all.map(pace => gather(window, pace, amounts))
-  gathered = layouts.filter(layout => carry_out(layout, window, amounts))
-  if gathered.first_where(layout => are_safe(layout, window, amounts)) is some(safe) { return safe }
+  layouts = Pace.all.map(pace => gather(window, pace, replayed))
+  gathered = layouts.filter(layout => commands_hold(layout, window, replayed))
+  if gathered.first_where(layout => are_safe(layout, window, replayed)) is some(safe) {
+    return safe
+  }
 
   // These hold at the ends of periods, so they're also the last resort.
-  plain = gathered.first() else gather_in_parts(window, amounts)
-  if are_safe(plain, window, amounts) { return plain }
-  interleave(window, amounts) else plain
+  plain = gathered.first() else gather_in_parts(window, replayed)
+  if are_safe(plain, window, replayed) { return plain }
+  interleave(window, replayed) else plain
 }
 
 // One command for each recorder that sends anything, most important first. With pauses they may run
 // past the span's end, unless it's a single period.
-fn gather(span: Span, pace: Pace, amounts: Amounts) -> List<Command> {
-  proved require amounts.are_checked()
+fn gather(span: Span, pace: Pace, replayed: ReplayedSchedule) -> List<Command> {
+  proved require replayed.are_checked()
 
-  Amounts { block_bits, timeline, schedule, .. } = amounts
+  ReplayedSchedule { block_bits, timeline, schedule, .. } = replayed
   (from, to) = periods_during(timeline.periods, span.start, span.end)
   var gathered = List<Command>(), unsent = schedule.sent[from..to].sum(row => row.sum())
   for r in timeline.by_priority() {
@@ -56,7 +58,7 @@ fn gather(span: Span, pace: Pace, amounts: Amounts) -> List<Command> {
 
     var start = gathered.last()?.end else ticks_at(span, span.start)
     if pace is :with_pauses {
-      ready = ready_at(r, blocks, span, amounts)
+      ready = ready_at(r, blocks, span, replayed)
       latest = u32((ticks_at(span, span.end) - ticks_for(unsent, block_bits)) / ticks_at(span, 1))
       start = max(start, ticks_at(span, if to - from == 1 { min(ready, latest) } else { ready }))
     }
@@ -76,12 +78,12 @@ fn gather(span: Span, pace: Pace, amounts: Amounts) -> List<Command> {
 
 // The first whole second from which recorder r can send this many blocks without overtaking its
 // recording, if that's steady within each period.
-fn ready_at(r: Size, blocks: Int, span: Span, amounts: Amounts) -> u32 {
-  proved require amounts.are_checked()
+fn ready_at(r: Size, blocks: Int, span: Span, replayed: ReplayedSchedule) -> u32 {
+  proved require replayed.are_checked()
 
-  Amounts { block_bits, timeline, accounts, .. } = amounts
+  ReplayedSchedule { block_bits, timeline, accounts, .. } = replayed
   (from, to) = periods_during(timeline.periods, span.start, span.end)
-  var ready = i128(span.start), available = amounts.level_before(r, from)
+  var ready = i128(span.start), available = replayed.level_before(r, from)
   for p in from..to {
     if available >= blocks { break }
     Period { start, end, recorded, .. } = timeline.periods[p]
@@ -97,13 +99,13 @@ fn ready_at(r: Size, blocks: Int, span: Span, amounts: Amounts) -> u32 {
   u32(ready)
 }
 
-fn gather_in_parts(window: Span, amounts: Amounts) -> List<Command> {
-  proved require amounts.are_checked()
+fn gather_in_parts(window: Span, replayed: ReplayedSchedule) -> List<Command> {
+  proved require replayed.are_checked()
 
   var joined = List<Command>(), start = window.start
   while start < window.end {
-    part = first_part(Span { ..window, start }, amounts)
-    for command in gather(part, :with_pauses, amounts) { push_or_join(edit joined, command) }
+    part = first_part(Span { ..window, start }, replayed)
+    for command in gather(part, :with_pauses, replayed) { push_or_join(edit joined, command) }
     start = part.end
   }
 
@@ -113,16 +115,16 @@ fn gather_in_parts(window: Span, amounts: Amounts) -> List<Command> {
 // A run of periods that can be gathered, and couldn't with one more. A single period always can.
 // The step doubles and halves, since adding one period at a time would be quadratic in a long
 // window.
-fn first_part(span: Span, amounts: Amounts) -> Span {
-  proved require amounts.are_checked()
+fn first_part(span: Span, replayed: ReplayedSchedule) -> Span {
+  proved require replayed.are_checked()
 
-  periods = amounts.timeline.periods
+  periods = replayed.timeline.periods
   (from, to) = periods_during(periods, span.start, span.end)
   var last = from, step = 1
   while step > 0 and last < to - 1 {
     step = min(step, to - 1 - last)
     longer = Span { ..span, end: periods[last + step].end }
-    if carry_out(gather(longer, :with_pauses, amounts), longer, amounts) {
+    if commands_hold(gather(longer, :with_pauses, replayed), longer, replayed) {
       last += step
       step *= 2
     } else {

@@ -1,10 +1,10 @@
 // Follows commands through every moment of their periods. They're safe if none gets a whole block
 // ahead of its recording, and no recorder loses a whole block beyond its printed loss in a period.
-import ./command_checks { Amounts }
 import ./commands { Command, Ticks, ticks_at, ticks_for }
 import ./exact_ticks { ExactTicks, recorded_by }
 import ./legacy { BlockBits, Span }
-import ./volumes { periods_during }
+import ./run { ReplayedSchedule }
+import ./timeline { periods_during }
 
 // One recorder, as a window's commands are carried out.
 pub type Gauge {
@@ -14,20 +14,20 @@ pub type Gauge {
 }
 
 // The commands have to be in order, and inside the window.
-pub fn are_safe(commands: [Command], window: Span, amounts: Amounts) -> Bool {
-  proved require amounts.are_checked()
+pub fn are_safe(commands: [Command], window: Span, replayed: ReplayedSchedule) -> Bool {
+  proved require replayed.are_checked()
 
-  follow(commands, window, amounts, gauges_before(window, amounts)) is not none
+  follow(commands, window, replayed, gauges_before(window, replayed)) is not none
 }
 
-pub fn gauges_before(window: Span, amounts: Amounts) -> List<Gauge> {
-  proved require amounts.are_checked()
+pub fn gauges_before(window: Span, replayed: ReplayedSchedule) -> List<Gauge> {
+  proved require replayed.are_checked()
 
-  Amounts { block_bits, timeline, .. } = amounts
+  ReplayedSchedule { block_bits, timeline, .. } = replayed
   (from, _) = periods_during(timeline.periods, window.start, window.end)
   timeline.positions().map(r => Gauge {
     capacity: ticks_for(timeline.recorders[r].capacity, block_bits),
-    held: ticks_for(amounts.level_before(r, from), block_bits),
+    held: ticks_for(replayed.level_before(r, from), block_bits),
     lost: ExactTicks(0),
   })
 }
@@ -35,10 +35,15 @@ pub fn gauges_before(window: Span, amounts: Amounts) -> List<Gauge> {
 // Returns the gauges after a run of a window's periods, or none if its commands aren't safe. A
 // level only falls during a command, and then steadily in each period. So it's highest where a
 // command starts or a period ends, and lowest where a command's part of a period ends.
-pub fn follow(commands: [Command], span: Span, amounts: Amounts, before: [Gauge]) -> List<Gauge>? {
-  proved require amounts.are_checked()
+pub fn follow(
+  commands: [Command],
+  span: Span,
+  replayed: ReplayedSchedule,
+  before: [Gauge],
+) -> List<Gauge>? {
+  proved require replayed.are_checked()
 
-  Amounts { block_bits, timeline, accounts, .. } = amounts
+  ReplayedSchedule { block_bits, timeline, accounts, .. } = replayed
   (from, to) = periods_during(timeline.periods, span.start, span.end)
   block = ticks_for(1, block_bits)
   var gauges = copy before

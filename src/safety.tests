@@ -17,7 +17,7 @@ fn accepts(capacity: Capacity, periods: [(Blocks, Blocks)], rows: [(Int, Int)]) 
   })
 
   window = Span { start: 0, end: u32(periods.size), rate: 10 }
-  are_safe(commands, window, Amounts { block_bits: 1, timeline, schedule, accounts })
+  are_safe(commands, window, ReplayedSchedule { block_bits: 1, timeline, schedule, accounts })
 }
 
 test "a command can be almost a block ahead of its recording, but not a whole one" {

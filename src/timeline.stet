@@ -1,6 +1,7 @@
 // The data volumes that both plans work from: what each recorder receives in each period, and how
 // much can be sent to Earth then.
 import json { Json }
+import ./plan { are_consecutive, overlaps, periods_are_in_order }
 
 // The flow solver and the C module both count in 32 bits.
 pub const max_blocks = 4_294_967_295
@@ -27,6 +28,19 @@ pub data Period {
   end: u32,
   downlink: Blocks,        // What can be sent in all. It's 0 outside a window.
   recorded: List<Blocks>,  // What each recorder receives.
+}
+
+// The range of the periods that overlap this stretch of time.
+pub fn periods_during(periods: [Period], start: u32, end: u32) -> (Size, Size) {
+  proved require are_consecutive(periods)
+  claim result.0 <= periods.size and result.1 <= periods.size
+  claim every p, period in periods { (result.0 <= p < result.1) == overlaps(period, start, end) }
+
+  proof periods_are_in_order(periods)
+  (
+    periods.partition_point(period => period.end <= start),
+    periods.partition_point(period => period.start < end),
+  )
 }
 
 pub data Timeline { recorders: List<Recorder>, periods: List<Period> }

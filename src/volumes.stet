@@ -4,9 +4,9 @@ import ./legacy { BlockBits }
 import ./plan {
   NamedObservation, Plan, are_recordings_of, finished_by, finished_for, are_consecutive,
   are_cuts_of, are_downlinks_of, are_volumes_of, has_downlink_of, is_cut_at, overlaps,
-  periods_are_in_order, starts_or_ends_at,
+  starts_or_ends_at,
 }
-import ./timeline { Period, Timeline }
+import ./timeline { Period, Timeline, periods_during }
 
 pub fn match_plan(timeline: Timeline, plan: Plan) -> Bool {
   claim result == are_volumes_of(timeline, plan)
@@ -129,17 +129,4 @@ fn count_finished(observation: NamedObservation, block_bits: BlockBits, time: u3
   seconds = time.clamp(observation.start, observation.end) - observation.start
   padding = if time >= observation.end { block_bits - 1 } else { 0 }
   (u64(seconds) * observation.rate + padding) / block_bits
-}
-
-// The range of the periods that overlap this stretch of time.
-pub fn periods_during(periods: [Period], start: u32, end: u32) -> (Size, Size) {
-  proved require are_consecutive(periods)
-  claim result.0 <= periods.size and result.1 <= periods.size
-  claim every p, period in periods { (result.0 <= p < result.1) == overlaps(period, start, end) }
-
-  proof periods_are_in_order(periods)
-  (
-    periods.partition_point(period => period.end <= start),
-    periods.partition_point(period => period.start < end),
-  )
 }
