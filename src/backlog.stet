@@ -1,8 +1,6 @@
 // What one recorder has to send in a run of a window's periods, and when it can and must.
-import ./commands { Ticks, ticks_at, ticks_for }
-import ./legacy { Span }
-import ./run { ReplayedSchedule }
-import ./timeline { periods_during }
+import ./commands { Ticks }
+import ./run { ReplayedSchedule, Run }
 
 // One period, in blocks. Each total is from the start of the run to the end of this period.
 data Stage {
@@ -26,26 +24,23 @@ pub type Backlog {
   overflowed: Ticks,  // When its last command started, rounded up.
 }
 
-pub fn Backlog.new(r: Size, span: Span, replayed: ReplayedSchedule, overflowed: Ticks) -> Backlog {
-  proved require replayed.are_checked()
-
-  ReplayedSchedule { block_bits, timeline, schedule, accounts } = replayed
-  (from, to) = periods_during(timeline.periods, span.start, span.end)
-  var stages = List<Stage>(), produced = replayed.level_before(r, from), lost = 0, amount = 0
-  for p in from..to {
+pub fn Backlog.new(r: Size, run: Run, overflowed: Ticks) -> Backlog {
+  ReplayedSchedule { timeline, schedule, accounts, .. } = run.replayed
+  var stages = List<Stage>(), produced = run.level_before(r), lost = 0, amount = 0
+  for p in run.from..run.to {
     (period, loss) = (timeline.periods[p], accounts[r].losses[p])
     produced += period.recorded[r]
     lost += loss
     amount += schedule.sent[p][r]
     stages.push(Stage {
-      start: ticks_at(span, period.start),
-      end: ticks_at(span, period.end),
+      start: run.ticks_at(period.start),
+      end: run.ticks_at(period.end),
       recorded: period.recorded[r],
       produced,
       lost_before: lost - loss,
       lost,
-      least_sent: if p == to - 1 { amount } else { produced - lost - accounts[r].peak },
-      most_sent: if p == to - 1 or loss > 0 { amount } else { produced - lost },
+      least_sent: if p == run.to - 1 { amount } else { produced - lost - accounts[r].peak },
+      most_sent: if p == run.to - 1 or loss > 0 { amount } else { produced - lost },
     })
   }
 
@@ -54,7 +49,7 @@ pub fn Backlog.new(r: Size, span: Span, replayed: ReplayedSchedule, overflowed: 
   }
 
   capacity = timeline.recorders[r].capacity
-  Backlog { recorder: r, capacity, block: ticks_for(1, block_bits), stages, amount, overflowed }
+  Backlog { recorder: r, capacity, block: run.ticks_for(1), stages, amount, overflowed }
 }
 
 pub fn Backlog.unsent(self) -> Int { @amount - @sent }

@@ -4,55 +4,55 @@ import ./command_rules {
   all_is_sent_by_the_end, amount_during, amounts_outside_are_left_out, are_commands_for,
   are_in_order, keep_to_replay, length_of, lie_inside, start_as_printed, tick_of, ticks_from,
 }
-import ./commands { Command, Ticks, ticks_at, ticks_for }
-import ./legacy { BlockBits, Span }
+import ./commands { Command, Ticks, ticks_for }
+import ./legacy { BlockBits }
 import ./replay { Account }
 import ./rules { blocks_are_conserved }
-import ./run { ReplayedSchedule }
-import ./timeline { periods_during }
+import ./run { ReplayedSchedule, Run }
 
-// `span` is a window, or a run of its periods.
-pub fn commands_hold(commands: [Command], span: Span, replayed: ReplayedSchedule) -> Bool {
-  proved require replayed.are_checked()
+// Whether the commands fit in the run, send its amounts, and keep to the replay at the end of each
+// of its periods. What happens inside a period is left to safety.stet.
+pub fn commands_hold(commands: [Command], run: Run) -> Bool {
   claim if result {
-    are_commands_for(commands, span, replayed.block_bits, replayed.timeline, replayed.schedule)
+    ReplayedSchedule { block_bits, timeline, schedule, .. } = run.replayed
+    are_commands_for(commands, run.span, block_bits, timeline, schedule)
   }
 
-  fit_in(commands, span, replayed) and follow_replay(commands, span, replayed)
+  fit_in(commands, run) and follow_replay(commands, run)
 }
 
-fn fit_in(commands: [Command], span: Span, replayed: ReplayedSchedule) -> Bool {
+fn fit_in(commands: [Command], run: Run) -> Bool {
   claim if result {
-    lie_inside(commands, span, replayed.block_bits)
+    lie_inside(commands, run.span, run.replayed.block_bits)
       and are_in_order(commands)
-      and start_as_printed(commands, span)
+      and start_as_printed(commands, run.span)
   }
 
-  var free_from = ticks_at(span, span.start)
+  var free_from = run.start()
   for at, command in commands {
-    invariant free_from >= tick_of(span, span.start) and are_in_order(commands[..at])
+    invariant free_from >= tick_of(run.span, run.span.start) and are_in_order(commands[..at])
 
     Command { recorder, blocks, start, end } = command
-    if recorder >= replayed.accounts.size or blocks <= 0 { return false }
-    if start < free_from or end != start + ticks_for(blocks, replayed.block_bits) { return false }
+    if recorder >= run.replayed.accounts.size or blocks <= 0 { return false }
+    if start < free_from or end != start + run.ticks_for(blocks) { return false }
     follows_pause = at == 0 or start != commands[at - 1].end
-    if follows_pause and (span.rate == 0 or start % span.rate != 0) { return false }
+    if follows_pause and (run.span.rate == 0 or start % run.span.rate != 0) { return false }
     free_from = end
   }
 
-  free_from <= ticks_at(span, span.end)
+  free_from <= run.end()
 }
 
-fn follow_replay(commands: [Command], span: Span, replayed: ReplayedSchedule) -> Bool {
-  proved require replayed.are_checked()
-  proved require lie_inside(commands, span, replayed.block_bits), are_in_order(commands)
-  proved require start_as_printed(commands, span)
+fn follow_replay(commands: [Command], run: Run) -> Bool {
+  proved require lie_inside(commands, run.span, run.replayed.block_bits), are_in_order(commands)
+  proved require start_as_printed(commands, run.span)
   claim if result {
-    are_commands_for(commands, span, replayed.block_bits, replayed.timeline, replayed.schedule)
+    ReplayedSchedule { block_bits, timeline, schedule, .. } = run.replayed
+    are_commands_for(commands, run.span, block_bits, timeline, schedule)
   }
 
+  Run { replayed, from, to, span } = run
   ReplayedSchedule { block_bits, timeline, schedule, accounts } = replayed
-  (from, to) = periods_during(timeline.periods, span.start, span.end)
   proof amounts_outside_are_left_out(timeline, schedule, span, 0, from)
 
   // How much more each recorder has sent by the commands than by the schedule.
@@ -72,14 +72,14 @@ fn follow_replay(commands: [Command], span: Span, replayed: ReplayedSchedule) ->
     }
 
     end = timeline.periods[p].end
-    add_ticks(edit leads, commands, ticks_at(span, now), ticks_at(span, end))
+    add_ticks(edit leads, commands, run.ticks_at(now), run.ticks_at(end))
     now = end
     for r, account in accounts {
       invariant every done in 0..r {
         keep_to_replay(commands, span, block_bits, timeline, schedule, done, p)
       }
 
-      leads[r] -= ticks_for(schedule.sent[p][r], block_bits)
+      leads[r] -= run.ticks_for(schedule.sent[p][r])
       if not is_harmless(leads[r], account, p, block_bits) { return false }
       proof blocks_are_conserved(timeline, schedule, r, p + 1)
     }

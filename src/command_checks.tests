@@ -1,3 +1,4 @@
+import ./legacy { Span }
 import ./replay { replay }
 import ./samples { timeline_of }
 import ./timeline { Blocks, Schedule, Timeline }
@@ -16,7 +17,8 @@ fn accepts(
   })
 
   window = Span { start: 0, end: u32(timeline.periods.size), rate }
-  commands_hold(commands, window, ReplayedSchedule { block_bits: 10, timeline, schedule, accounts })
+  replayed = ReplayedSchedule { block_bits: 10, timeline, schedule, accounts }
+  commands_hold(commands, Run.of_window(window, replayed))
 }
 
 fn accepts_two_each(rows: [(Size, Int, Int)]) -> Bool {

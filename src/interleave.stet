@@ -2,11 +2,10 @@
 // puts off each command for as long as it can, so that the commands are long and few.
 import ./backlog { Backlog }
 import ./command_checks { commands_hold }
-import ./commands { Command, Ticks, push_or_join, ticks_at, ticks_for }
-import ./legacy { Span }
-import ./run { ReplayedSchedule }
+import ./commands { Command, Ticks, push_or_join }
+import ./run { ReplayedSchedule, Run }
 import ./safety { Gauge }
-import ./timeline { Period, periods_during }
+import ./timeline { Period }
 
 // For one recorder in one period.
 const most_commands = 1000
@@ -18,23 +17,18 @@ const most_periods_at_once = 32
 const far_off: Ticks = i128.max_value()
 
 // Returns none if it finds no safe commands.
-pub fn interleave(window: Span, replayed: ReplayedSchedule) -> List<Command>? {
-  proved require replayed.are_checked()
-
-  if needs_too_many(window, replayed) { return none }
-  var joined = List<Command>(), gauges = safety.gauges_before(window, replayed)
-  if add_run(edit joined, edit gauges, window, replayed) { joined } else { none }
+pub fn interleave(window: Run) -> List<Command>? {
+  if needs_too_many(window) { return none }
+  var joined = List<Command>(), gauges = safety.gauges_before(window)
+  if add_run(edit joined, edit gauges, window) { joined } else { none }
 }
 
 // Whether a recorder is so small that searching would be a waste of time. In a period it has to
 // send all that would take it above its highest fill, and each command drains it by less than a
 // block over its capacity.
-fn needs_too_many(window: Span, replayed: ReplayedSchedule) -> Bool {
-  proved require replayed.are_checked()
-
-  ReplayedSchedule { timeline, accounts, .. } = replayed
-  (from, to) = periods_during(timeline.periods, window.start, window.end)
-  for p in from..to {
+fn needs_too_many(window: Run) -> Bool {
+  ReplayedSchedule { timeline, accounts, .. } = window.replayed
+  for p in window.from..window.to {
     Period { downlink, recorded, .. } = timeline.periods[p]
     for r, account in accounts {
       if recorded[r] >= downlink { continue }
@@ -48,30 +42,21 @@ fn needs_too_many(window: Span, replayed: ReplayedSchedule) -> Bool {
 }
 
 // Adds safe commands for a run of periods, or else for each half of it.
-fn add_run(
-  edit joined: List<Command>,
-  edit gauges: List<Gauge>,
-  span: Span,
-  replayed: ReplayedSchedule,
-) -> Bool {
-  proved require replayed.are_checked()
-
-  periods = replayed.timeline.periods
-  (from, to) = periods_during(periods, span.start, span.end)
-  if to - from <= most_periods_at_once {
+fn add_run(edit joined: List<Command>, edit gauges: List<Gauge>, run: Run) -> Bool {
+  if run.periods().size <= most_periods_at_once {
     for margin_use in MarginUse.all {
-      proposed = lay_out(span, replayed, gauges, margin_use) else continue
-      if not commands_hold(proposed, span, replayed) { continue }
-      gauges = safety.follow(proposed, span, replayed, gauges) else continue
+      proposed = lay_out(run, gauges, margin_use) else continue
+      if not commands_hold(proposed, run) { continue }
+      gauges = safety.follow(proposed, run, gauges) else continue
       for command in proposed { push_or_join(edit joined, command) }
       return true
     }
   }
 
-  middle = periods[(from + to) / 2].start
-  to - from > 1
-    and add_run(edit joined, edit gauges, Span { ..span, end: middle }, replayed)
-    and add_run(edit joined, edit gauges, Span { ..span, start: middle }, replayed)
+  if run.is_single_period() { return false }
+  middle = (run.from + run.to) / 2
+  add_run(edit joined, edit gauges, run.part(run.from, middle))
+    and add_run(edit joined, edit gauges, run.part(middle, run.to))
 }
 
 // How much use is made of the margin for safety, which is just under a block, in order of
@@ -90,22 +75,13 @@ type Layout {
 // `at` is a position in the list of backlogs.
 type Step = send(at: Size, blocks: Int) | wait(until: Ticks)
 
-fn lay_out(
-  span: Span,
-  replayed: ReplayedSchedule,
-  gauges: [Gauge],
-  margin_use: MarginUse,
-) -> List<Command>? {
-  proved require replayed.are_checked()
-
-  timeline = replayed.timeline
-  (from, to) = periods_during(timeline.periods, span.start, span.end)
+fn lay_out(run: Run, gauges: [Gauge], margin_use: MarginUse) -> List<Command>? {
   var layout = Layout {
-    block: ticks_for(1, replayed.block_bits),
-    millisecond: span.rate,
-    now: ticks_at(span, span.start),
-    period_ends: timeline.periods[from..to].map(period => ticks_at(span, period.end)),
-    backlogs: timeline.by_priority().map(r => Backlog(r, span, replayed, gauges[r].extra_loss())),
+    block: run.ticks_for(1),
+    millisecond: run.span.rate,
+    now: run.start(),
+    period_ends: run.periods().map(period => run.ticks_at(period.end)),
+    backlogs: run.replayed.timeline.by_priority().map(r => Backlog(r, run, gauges[r].extra_loss())),
   }
 
   var chosen = List<Command>(), counts = List.filled(gauges.size, 0)

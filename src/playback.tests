@@ -1,5 +1,6 @@
 // Examples of gathered commands, from running the whole command. Those that take turns, and the
 // warnings, are in interleave.tests.
+import ./legacy { Span }
 import ./main { playback_table }
 import ./written_plans { observation, plan_of, recorder, window }
 

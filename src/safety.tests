@@ -1,3 +1,4 @@
+import ./legacy { Span }
 import ./replay { replay }
 import ./samples { timeline_of }
 import ./timeline { Blocks, Capacity, Schedule }
@@ -17,7 +18,8 @@ fn accepts(capacity: Capacity, periods: [(Blocks, Blocks)], rows: [(Int, Int)]) 
   })
 
   window = Span { start: 0, end: u32(periods.size), rate: 10 }
-  are_safe(commands, window, ReplayedSchedule { block_bits: 1, timeline, schedule, accounts })
+  replayed = ReplayedSchedule { block_bits: 1, timeline, schedule, accounts }
+  are_safe(commands, Run.of_window(window, replayed))
 }
 
 test "a command can be almost a block ahead of its recording, but not a whole one" {
