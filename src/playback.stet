@@ -10,8 +10,11 @@ import ./run { ReplayedSchedule, Run }
 import ./safety { are_safe }
 import ./timeline { Period, Timeline }
 
-// In order of preference. A pause lets a recorder record the blocks that it has to send.
+// A pause lets a recorder record the blocks that it has to send.
 type Pace = back_to_back | with_pauses
+
+// One layout of a window's commands.
+data Candidate { commands: List<Command>, is_safe: Bool }
 
 // Returns every window, in order of time.
 pub fn commands_for(plan: Plan, timeline: Timeline, new_plan: BestPlan) -> List<WindowCommands> {
@@ -23,51 +26,77 @@ pub fn commands_for(plan: Plan, timeline: Timeline, new_plan: BestPlan) -> List<
   replayed = ReplayedSchedule { block_bits: plan.block_bits, timeline, schedule, accounts }
   plan.windows_in_order().map(window => {
     run = Run.of_window(window, replayed)
-    proposed = propose(run)
-    if not commands_hold(proposed, run) { panic("the commands failed their check") }
-    WindowCommands { window, commands: proposed, is_safe: are_safe(proposed, run) }
+    Candidate { commands, is_safe } = choose_layout(run)
+    if not commands_hold(commands, run) { panic("the commands failed their check") }
+    WindowCommands { window, commands, is_safe }
   })
 }
 
-fn propose(window: Run) -> List<Command> {
-  layouts = Pace.all.map(pace => gather(window, pace))
-  gathered = layouts.filter(layout => commands_hold(layout, window))
-  if gathered.first_where(layout => are_safe(layout, window)) is some(safe) { return safe }
+// Tries the layouts in README.md's order, and with its numbers.
+fn choose_layout(window: Run) -> Candidate {
+  // 1. One command for each recorder, back to back.
+  back_to_back = gather_if_it_holds(window, :back_to_back)
+  if back_to_back is some(layout) and layout.is_safe { return layout }
 
-  // These hold at the ends of periods, so they're also the last resort.
-  plain = gathered.first() else gather_in_parts(window)
-  if are_safe(plain, window) { return plain }
-  interleave(window) else plain
+  // 2. The same commands, with pauses.
+  with_pauses = gather_if_it_holds(window, :with_pauses)
+  if with_pauses is some(layout) and layout.is_safe { return layout }
+
+  // 3. If neither of those even holds, the window is cut into runs that do.
+  first_that_holds = back_to_back else with_pauses else judge(gather_in_parts(window), window)
+  if first_that_holds.is_safe { return first_that_holds }
+
+  // 4. Commands that take turns. If there are none, the window gets a warning.
+  turns = interleave(window) else return first_that_holds
+  judge(turns, window)
+}
+
+fn judge(take commands: List<Command>, window: Run) -> Candidate {
+  Candidate { is_safe: are_safe(commands, window), commands }
+}
+
+fn gather_if_it_holds(window: Run, pace: Pace) -> Candidate? {
+  gathered = gather(window, pace)
+  if commands_hold(gathered, window) { judge(gathered, window) } else { none }
 }
 
 // One command for each recorder that sends anything, most important first. With pauses they may go
 // past the run's end, unless it's a single period.
 fn gather(run: Run, pace: Pace) -> List<Command> {
   var gathered = List<Command>(), unsent = run.total_amount()
-  for r in run.replayed.timeline.by_priority() {
-    blocks = run.amount(r)
+  for recorder in run.replayed.timeline.by_priority() {
+    blocks = run.amount(recorder)
     if blocks == 0 { continue }
 
-    var start = gathered.last()?.end else run.start()
-    if pace is :with_pauses {
-      ready = ready_at(r, blocks, run)
-      latest = u32((run.end() - run.ticks_for(unsent)) / run.ticks_at(1))
-      start =
-        max(start, run.ticks_at(if run.is_single_period() { min(ready, latest) } else { ready }))
+    free_from = gathered.last()?.end else run.start()
+    start = match pace {
+      :back_to_back => free_from
+      :with_pauses => max(free_from, run.ticks_at(pause_until(recorder, blocks, unsent, run)))
     }
 
-    gathered.push(Command { recorder: r, blocks, start, end: start + run.ticks_for(blocks) })
-
+    gathered.push(Command { recorder, blocks, start, end: start + run.ticks_for(blocks) })
     unsent -= blocks
   }
 
   gathered
 }
 
+// The whole second that recorder r's command waits for. `unsent` counts its blocks, and those of
+// the commands after it.
+fn pause_until(r: Size, blocks: Int, unsent: Int, run: Run) -> u32 {
+  ready = ready_at(r, blocks, run)
+  if not run.is_single_period() { return ready }
+
+  // A longer run can be cut up if its pauses don't fit. This one can't, so they're cut short.
+  last_start = (run.end() - run.ticks_for(unsent)) / run.ticks_at(1)
+  min(ready, u32(last_start))
+}
+
 // The first whole second from which recorder r can send this many blocks without overtaking its
 // recording, if that's steady within each period.
 fn ready_at(r: Size, blocks: Int, run: Run) -> u32 {
   ReplayedSchedule { block_bits, timeline, accounts, .. } = run.replayed
+  rate = run.span.rate
   var ready = i128(run.span.start), available = run.level_before(r)
   for p in run.from..run.to {
     if available >= blocks { break }
@@ -77,13 +106,8 @@ fn ready_at(r: Size, blocks: Int, run: Run) -> u32 {
     available += needed
 
     // Both times are in bits at the window's rate, so that only their sum is rounded to a second.
-    spare = if needed < kept {
-      i128(end - start) * run.span.rate * (kept - needed) / kept
-    } else {
-      0
-    }
-
-    ready = max(ready, end - (spare + i128(available) * block_bits) / run.span.rate)
+    spare = if needed < kept { i128(end - start) * rate * (kept - needed) / kept } else { 0 }
+    ready = max(ready, end - (spare + i128(available) * block_bits) / rate)
   }
 
   u32(ready)
