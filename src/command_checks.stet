@@ -28,6 +28,7 @@ fn fit_in(commands: [Command], run: Run) -> Bool {
       and start_as_printed(commands, run.span)
   }
 
+  millisecond = run.millisecond()
   var free_from = run.start()
   for at, command in commands {
     invariant free_from >= tick_of(run.span, run.span.start) and are_in_order(commands[..at])
@@ -36,7 +37,7 @@ fn fit_in(commands: [Command], run: Run) -> Bool {
     if recorder >= run.replayed.accounts.size or blocks <= 0 { return false }
     if start < free_from or end != start + run.ticks_for(blocks) { return false }
     follows_pause = at == 0 or start != commands[at - 1].end
-    if follows_pause and (run.span.rate == 0 or start % run.span.rate != 0) { return false }
+    if follows_pause and (millisecond == 0 or start % millisecond != 0) { return false }
     free_from = end
   }
 

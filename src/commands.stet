@@ -8,6 +8,8 @@ pub type Ticks = i128
 
 pub fn ticks_at(window: Span, seconds: u32) -> Ticks { 1000 * (i128(seconds) * window.rate) }
 
+pub fn ticks_per_millisecond(window: Span) -> Ticks { window.rate }
+
 pub fn ticks_for(blocks: Int, block_bits: BlockBits) -> Ticks { 1000 * (i128(blocks) * block_bits) }
 
 // Sends blocks without a pause. `recorder` is a position in the list of recorders.

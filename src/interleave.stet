@@ -78,7 +78,7 @@ type Step = send(at: Size, blocks: Int) | wait(until: Ticks)
 fn lay_out(run: Run, gauges: [Gauge], margin_use: MarginUse) -> List<Command>? {
   var layout = Layout {
     block: run.ticks_for(1),
-    millisecond: run.span.rate,
+    millisecond: run.millisecond(),
     now: run.start(),
     period_ends: run.periods().map(period => run.ticks_at(period.end)),
     backlogs: run.replayed.timeline.by_priority().map(r => Backlog(r, run, gauges[r].extra_loss())),

@@ -1,9 +1,10 @@
 // The text that the command prints.
 import unicode
 import ./best_plan { LossPeriods }
-import ./commands { Ticks, WindowCommands }
+import ./commands { Ticks, WindowCommands, ticks_per_millisecond }
 import ./comparison { Comparison }
 import ./fill { Fill }
+import ./legacy { Span }
 import ./replay { Account, highest_fill, priority_fill, total_lost }
 import ./rules { downlink_in }
 import ./timeline { Blocks, Period, Schedule, Timeline }
@@ -121,8 +122,8 @@ fn commands_table(timeline: Timeline, windows: [WindowCommands]) -> Text {
     for command in contact.commands {
       rows.push([
         "{w + 1}",
-        seconds_text(command.start, contact.window.rate),
-        seconds_text(command.end, contact.window.rate),
+        seconds_text(command.start, contact.window),
+        seconds_text(command.end, contact.window),
         timeline.recorders[command.recorder].name,
         "{command.blocks}",
       ])
@@ -144,8 +145,8 @@ fn warnings(windows: [WindowCommands]) -> Text {
 }
 
 // Three decimals, rounded down.
-fn seconds_text(time: Ticks, rate: u32) -> Text {
-  milliseconds = Int(time / rate)
+fn seconds_text(time: Ticks, window: Span) -> Text {
+  milliseconds = Int(time / ticks_per_millisecond(window))
   "{milliseconds / 1000}.{(milliseconds % 1000).zero_pad(3)}"
 }
 

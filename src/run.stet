@@ -1,5 +1,5 @@
 // What playback works on: a run of one window's periods, and what the new plan does in them.
-import ./commands { Ticks, ticks_at, ticks_for }
+import ./commands { Ticks, ticks_at, ticks_for, ticks_per_millisecond }
 import ./legacy { BlockBits, Span }
 import ./plan { are_consecutive, overlaps, periods_are_in_order }
 import ./replay { Account, are_accounts_of }
@@ -52,6 +52,7 @@ pub fn Run.is_single_period(self) -> Bool { @to - @from == 1 }
 
 pub fn Run.ticks_at(self, seconds: u32) -> Ticks { ticks_at(@span, seconds) }
 pub fn Run.ticks_for(self, blocks: Int) -> Ticks { ticks_for(blocks, @replayed.block_bits) }
+pub fn Run.millisecond(self) -> Ticks { ticks_per_millisecond(@span) }
 pub fn Run.start(self) -> Ticks { @ticks_at(@span.start) }
 pub fn Run.end(self) -> Ticks { @ticks_at(@span.end) }
 
