@@ -3,7 +3,7 @@ import ./commands { Ticks }
 import ./run { ReplayedSchedule, Run }
 
 // One period, in blocks. Each total is from the start of the run to the end of this period.
-data Stage {
+data PeriodTotals {
   start: Ticks,
   end: Ticks,
   recorded: Int,     // In this period alone.
@@ -18,21 +18,22 @@ pub type Backlog {
   pub readonly recorder: Size,
   capacity: Int,
   block: Ticks,
-  stages: List<Stage>,  // Those that aren't over.
+  periods: List<PeriodTotals>,  // Those that aren't over.
   amount: Int,
   sent: Int = 0,
-  overflowed: Ticks,  // When its last command started, rounded up.
+  overflowed: Ticks,  // All that had overflowed when its last command started, rounded up.
 }
 
+// `overflowed` is what recorder r lost beyond its printed losses, earlier in the window.
 pub fn Backlog.new(r: Size, run: Run, overflowed: Ticks) -> Backlog {
   ReplayedSchedule { timeline, schedule, accounts, .. } = run.replayed
-  var stages = List<Stage>(), produced = run.level_before(r), lost = 0, amount = 0
+  var periods = List<PeriodTotals>(), produced = run.level_before(r), lost = 0, amount = 0
   for p in run.from..run.to {
     (period, loss) = (timeline.periods[p], accounts[r].losses[p])
     produced += period.recorded[r]
     lost += loss
     amount += schedule.sent[p][r]
-    stages.push(Stage {
+    periods.push(PeriodTotals {
       start: run.ticks_at(period.start),
       end: run.ticks_at(period.end),
       recorded: period.recorded[r],
@@ -44,48 +45,56 @@ pub fn Backlog.new(r: Size, run: Run, overflowed: Ticks) -> Backlog {
     })
   }
 
-  for at in reverse 1..stages.size {
-    stages[at - 1].most_sent = min(stages[at - 1].most_sent, stages[at].most_sent)
+  // What has been sent stays sent, so a later limit applies to the earlier periods too.
+  for at in reverse 1..periods.size {
+    periods[at - 1].most_sent = min(periods[at - 1].most_sent, periods[at].most_sent)
   }
 
   capacity = timeline.recorders[r].capacity
-  Backlog { recorder: r, capacity, block: run.ticks_for(1), stages, amount, overflowed }
+  Backlog { recorder: r, capacity, block: run.ticks_for(1), periods, amount, overflowed }
 }
 
 pub fn Backlog.unsent(self) -> Int { @amount - @sent }
 
-// What it still has to send by the end of a period, where the current one is 0.
-pub fn Backlog.due(self, period: Size) -> Int { max(@stages[period].least_sent - @sent, 0) }
+// What it still has to send by the end of period p, where the current one is 0.
+pub fn Backlog.due(self, p: Size) -> Int { max(@periods[p].least_sent - @sent, 0) }
 
-// When it would lose more than `margin` beyond its printed loss, if it sent nothing more.
-pub fn Backlog.overflows_at(self, margin: Ticks) -> Ticks? {
-  stage = try @stages.first_where(each => each.produced - each.lost - @sent > @capacity)
-  excess = stage.produced - stage.lost - @sent - @capacity
-  room = @block * (stage.recorded - excess) + margin
-  stage.start + share(stage.end - stage.start, room, @block * stage.recorded, :floor)
+// When it would lose more than `max_loss` beyond its printed loss, if it sent nothing more.
+pub fn Backlog.overflows_at(self, max_loss: Ticks) -> Ticks? {
+  period = try @periods.first_where(each => each.produced - each.lost - @sent > @capacity)
+  excess = period.produced - period.lost - @sent - @capacity
+  room = @block * (period.recorded - excess) + max_loss
+  period.start + share(period.end - period.start, room, @block * period.recorded, :floor)
 }
 
-// The most blocks that a command can send from now, and get at most `margin` ahead of its
+// The most blocks that a command can send from now, and get at most `max_lead` ahead of its
 // recording.
-pub fn Backlog.longest_command(self, now: Ticks, margin: Ticks) -> Int {
+//
+// Its slack is what the recorder holds, plus that lead. The slack changes steadily within a period,
+// so this follows the command a period at a time, until the slack runs out or `most_sent` stops it.
+pub fn Backlog.longest_command(self, now: Ticks, max_lead: Ticks) -> Int {
   overflowed = @overflowed_by(now)
   var reached = now, produced = @produced_by(now, :floor)
-  for stage in @stages {
-    // Add a time to this to get all that's been sent or lost by then, less the margin.
-    gone = @block * @sent + max(overflowed, @block * stage.lost_before) - margin - now
-    first_level = produced - gone - reached
-    if first_level < 0 { break }
+  for period in @periods {
+    lost = max(overflowed, @block * period.lost_before)
 
-    produced = @block * stage.produced
-    last_level = produced - gone - stage.end
-    empty_at = if last_level >= 0 {
-      stage.end
+    // Each tick that the command has lasted has sent a tick of data.
+    sent = @block * @sent + (reached - now)
+    slack = produced - sent - lost + max_lead
+    if slack < 0 { break }
+
+    time_left = period.end - reached
+    still_to_record = @block * period.produced - produced
+    drain = time_left - still_to_record
+    runs_out_at = if drain <= slack {
+      period.end
     } else {
-      reached + share(stage.end - reached, first_level, first_level - last_level, :floor)
+      reached + share(time_left, slack, drain, :floor)
     }
 
-    reached = min(empty_at, now + @block * (stage.most_sent - @sent))
-    if reached < stage.end { break }
+    reached = min(runs_out_at, now + @block * (period.most_sent - @sent))
+    if reached < period.end { break }
+    produced += still_to_record
   }
 
   Int((reached - now) / @block)
@@ -96,14 +105,14 @@ pub fn Backlog.send(edit self, now: Ticks, blocks: Int) {
   @sent += blocks
 }
 
-pub fn Backlog.end_period(edit self) { _ = @stages.remove(0) }
+pub fn Backlog.end_period(edit self) { _ = @periods.remove(0) }
 
 fn Backlog.overflowed_by(self, now: Ticks) -> Ticks {
   max(@overflowed, @produced_by(now, :ceiling) - @block * (@sent + @capacity))
 }
 
 fn Backlog.produced_by(self, now: Ticks, rounding: Round) -> Ticks {
-  Stage { start, end, recorded, produced, .. } = @stages[0]
+  PeriodTotals { start, end, recorded, produced, .. } = @periods[0]
   @block * (produced - recorded) + share(@block * recorded, now - start, end - start, rounding)
 }
 

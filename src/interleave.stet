@@ -59,12 +59,25 @@ fn add_run(edit joined: List<Command>, edit gauges: List<Gauge>, run: Run) -> Bo
     and add_run(edit joined, edit gauges, run.part(middle, run.to))
 }
 
-// How much use is made of the margin for safety, which is just under a block, in order of
-// preference.
+// How much of the margin for safety a search spends, in order of preference. The margin is just
+// under a block. What a recorder loses of it leaves that much less to run ahead by, for the rest of
+// the window. So all of it is only spent if a sparing search fails.
 type MarginUse = sparing | full
 
+// How far a command may run ahead of its recording, if it only sends part of a backlog.
+fn MarginUse.max_lead(self, margin: Ticks) -> Ticks {
+  if self is :sparing { 0 } else { margin }
+}
+
+// How much a full recorder should lose while it waits for its turn. This is only a target: a turn
+// is at least a block, so the wait can overrun. Aiming at half the margin leaves the other half for
+// that, and for running ahead. It's a rule of thumb, and `add_run` checks what comes of it.
+fn MarginUse.max_loss(self, margin: Ticks) -> Ticks {
+  if self is :sparing { margin / 2 } else { margin }
+}
+
 // A run of periods, whose commands have been chosen up to `now`.
-type Layout {
+type Search {
   block: Ticks,
   millisecond: Ticks,
   now: Ticks,
@@ -75,8 +88,10 @@ type Layout {
 // `at` is a position in the list of backlogs.
 type Step = send(at: Size, blocks: Int) | wait(until: Ticks)
 
+// Proposes commands, which still have to be checked. Returns none if it gets stuck, or needs too
+// many.
 fn lay_out(run: Run, gauges: [Gauge], margin_use: MarginUse) -> List<Command>? {
-  var layout = Layout {
+  var search = Search {
     block: run.ticks_for(1),
     millisecond: run.millisecond(),
     now: run.start(),
@@ -86,25 +101,25 @@ fn lay_out(run: Run, gauges: [Gauge], margin_use: MarginUse) -> List<Command>? {
 
   var chosen = List<Command>(), counts = List.filled(gauges.size, 0)
   loop {
-    layout.backlogs.retain(backlog => backlog.unsent() > 0)
-    if layout.backlogs.is_empty() { return chosen }
+    search.backlogs.retain(backlog => backlog.unsent() > 0)
+    if search.backlogs.is_empty() { return chosen }
 
-    while layout.now >= try layout.period_ends.first() {
-      end = layout.period_ends.remove(0)
-      for edit backlog in layout.backlogs { backlog.end_period() }
+    while search.now >= try search.period_ends.first() {
+      end = search.period_ends.remove(0)
+      for edit backlog in search.backlogs { backlog.end_period() }
       counts = List.filled(gauges.size, 0)
       if chosen.last() is some(last) and last.end > end { counts[last.recorder] = 1 }
     }
 
-    match try layout.next_step(margin_use) {
-      :wait(until) => layout.now = until
+    match try search.next_step(margin_use) {
+      :wait(until) => search.now = until
       :send(at, blocks) => {
-        (recorder, start) = (layout.backlogs[at].recorder, layout.now)
-        layout.backlogs[at].send(start, blocks)
-        layout.now += layout.block * blocks
+        (recorder, start) = (search.backlogs[at].recorder, search.now)
+        search.backlogs[at].send(start, blocks)
+        search.now += search.block * blocks
 
         size_before = chosen.size
-        push_or_join(edit chosen, Command { recorder, blocks, start, end: layout.now })
+        push_or_join(edit chosen, Command { recorder, blocks, start, end: search.now })
         counts[recorder] += chosen.size - size_before
         if counts[recorder] > most_commands { return none }
       }
@@ -112,23 +127,37 @@ fn lay_out(run: Run, gauges: [Gauge], margin_use: MarginUse) -> List<Command>? {
   }
 }
 
-// Returns none if the link can neither wait nor send.
-fn Layout.next_step(self, margin_use: MarginUse) -> Step? {
+// Takes the first step that's possible, or returns none if the link can neither wait nor send. The
+// order aims at few commands first, and then at spending little of the margin.
+fn Search.next_step(self, margin_use: MarginUse) -> Step? {
   deadlines = @deadlines()
-  margin = @block - 1
-  (lead, loss) = if margin_use is :sparing { (i128(0), margin / 2) } else { (margin, margin) }
-  @finish(deadlines, margin: 0)
-    else @wait_until(@free_until(deadlines, none))
-    else @finish(deadlines, margin)
-    else @send_part(deadlines, margin: lead)
-    else @take_turn(deadlines, loss)
-    else @wait_for_data(deadlines)
+
+  // A recorder that finishes needs no more commands, so it has nothing to gain by waiting.
+  if @finish(deadlines, max_lead: 0) is some(step) { return step }
+
+  // Waiting costs nothing while no deadline is near, and what's recorded makes commands longer.
+  if @wait_until(@free_until(deadlines, none)) is some(step) { return step }
+
+  // Something has to be sent now. Running a little ahead is worth it if that saves a command.
+  if @finish(deadlines, max_lead: @margin()) is some(step) { return step }
+
+  // This costs another command later, but stops before any other recorder overflows.
+  if @send_part(deadlines, margin_use.max_lead(@margin())) is some(step) { return step }
+
+  // Turns are short, and let the waiting recorders overflow, so they're the worst way to send.
+  if @take_turn(deadlines, margin_use.max_loss(@margin())) is some(step) { return step }
+
+  // Unlike the wait above, this leaves no time in hand, so it's only for when nothing can be sent.
+  @wait_for_data(deadlines)
 }
 
+// The most that's less than a block.
+fn Search.margin(self) -> Ticks { @block - 1 }
+
 // Sends all that the most important recorder has left, of those that can now.
-fn Layout.finish(self, deadlines: Deadlines, margin: Ticks) -> Step? {
+fn Search.finish(self, deadlines: Deadlines, max_lead: Ticks) -> Step? {
   for at, backlog in @backlogs {
-    if @room_for(at, deadlines, margin) == backlog.unsent() { return :send(at, backlog.unsent()) }
+    if @room_for(at, deadlines, max_lead) == backlog.unsent() { return :send(at, backlog.unsent()) }
   }
 
   none
@@ -136,8 +165,8 @@ fn Layout.finish(self, deadlines: Deadlines, margin: Ticks) -> Step? {
 
 // Sends all that it can from the recorder that would overflow first, or else from the one that can
 // send most.
-fn Layout.send_part(self, deadlines: Deadlines, margin: Ticks) -> Step? {
-  lengths = List.filled_by(@backlogs.size, at => @room_for(at, deadlines, margin))
+fn Search.send_part(self, deadlines: Deadlines, max_lead: Ticks) -> Step? {
+  lengths = List.filled_by(@backlogs.size, at => @room_for(at, deadlines, max_lead))
   at = if deadlines.overflows.first() is some((_, first)) and lengths[first] > 0 {
     first
   } else {
@@ -149,7 +178,7 @@ fn Layout.send_part(self, deadlines: Deadlines, margin: Ticks) -> Step? {
 
 // A pause can't use up less than a millisecond, but a fast link would get whole blocks ahead in
 // that time. So this stops a command where the time to spare just reaches the next millisecond.
-fn Layout.shorten_for_pause(self, blocks: Int, deadlines: Deadlines) -> Int {
+fn Search.shorten_for_pause(self, blocks: Int, deadlines: Deadlines) -> Int {
   latest_start = @due_from(deadlines, none)
   if not (@block <= latest_start - @now < @millisecond) { return blocks }
 
@@ -158,19 +187,19 @@ fn Layout.shorten_for_pause(self, blocks: Int, deadlines: Deadlines) -> Int {
 }
 
 // Several recorders are full, or all are empty, so they take turns within the margin. One that's
-// about to lose `loss` goes first, or else the one that filled first. It gets its share of the time
-// until another would lose that much, and at least a block.
-fn Layout.take_turn(self, deadlines: Deadlines, loss: Ticks) -> Step? {
+// about to lose `max_loss` goes first, or else the one that filled first. It gets its share of the
+// time until another would lose that much, and at least a block.
+fn Search.take_turn(self, deadlines: Deadlines, max_loss: Ticks) -> Step? {
   positions = List.filled_by(@backlogs.size, at => at)
   lengths = positions.map(at => {
     room = Int((@due_from(deadlines, at) - @now) / @block)
-    min(room, @backlogs[at].longest_command(@now, @block - 1))
+    min(room, @backlogs[at].longest_command(@now, max_lead: @margin()))
   })
 
-  round = @block * @backlogs.size
-  limits = @backlogs.map(backlog => backlog.overflows_at(loss) else far_off)
+  round = @block * @backlogs.size  // The time for a block from each.
+  limits = @backlogs.map(backlog => backlog.overflows_at(max_loss) else far_off)
   sender = try positions.filter(at => lengths[at] > 0).min_by(at => {
-    (min(limits[at], @now + round), @backlogs[at].overflows_at(margin: 0) else far_off)
+    (min(limits[at], @now + round), @backlogs[at].overflows_at(max_loss: 0) else far_off)
   })
 
   var blocks = i128(lengths[sender])
@@ -182,13 +211,13 @@ fn Layout.take_turn(self, deadlines: Deadlines, loss: Ticks) -> Step? {
 }
 
 // No recorder has a block to send, so this waits until the last moment.
-fn Layout.wait_for_data(self, deadlines: Deadlines) -> Step? {
+fn Search.wait_for_data(self, deadlines: Deadlines) -> Step? {
   due = @due_from(deadlines, none)
   @wait_until(min(due, deadlines.overflows.first()?.0 else due))
 }
 
 // Stops at the end of the period, when another recorder may be able to finish.
-fn Layout.wait_until(self, time: Ticks) -> Step? {
+fn Search.wait_until(self, time: Ticks) -> Step? {
   until = min(time - time.floor_mod(@millisecond), @period_ends[0])
   if until > @now { :wait(until) } else { none }
 }
@@ -198,10 +227,10 @@ data Deadlines {
   overflows: List<(Ticks, Size)>,  // When each backlog would overflow, if it would, soonest first.
 }
 
-fn Layout.deadlines(self) -> Deadlines {
+fn Search.deadlines(self) -> Deadlines {
   var overflows = List<(Ticks, Size)>()
   for at, backlog in @backlogs {
-    if backlog.overflows_at(margin: 0) is some(time) { overflows.push((time, at)) }
+    if backlog.overflows_at(max_loss: 0) is some(time) { overflows.push((time, at)) }
   }
 
   overflows.sort()
@@ -210,8 +239,8 @@ fn Layout.deadlines(self) -> Deadlines {
 }
 
 // The most blocks that a backlog can send now, without keeping the others waiting too long.
-fn Layout.room_for(self, at: Size, deadlines: Deadlines, margin: Ticks) -> Int {
-  longest = @backlogs[at].longest_command(@now, margin)
+fn Search.room_for(self, at: Size, deadlines: Deadlines, max_lead: Ticks) -> Int {
+  longest = @backlogs[at].longest_command(@now, max_lead)
   if longest == 0 {
     0
   } else {
@@ -221,14 +250,14 @@ fn Layout.room_for(self, at: Size, deadlines: Deadlines, margin: Ticks) -> Int {
 
 // How long all the backlogs but `sender` can wait. If several would overflow, this leaves time for
 // a block from each.
-fn Layout.free_until(self, deadlines: Deadlines, sender: Size?) -> Ticks {
+fn Search.free_until(self, deadlines: Deadlines, sender: Size?) -> Ticks {
   due = @due_from(deadlines, sender)
   (first, _) = deadlines.overflows.first_where(((_, at)) => at != sender) else return due
   min(due, first - @block * (deadlines.overflows.count(((_, at)) => at != sender) - 1))
 }
 
 // The same, by just the rules for the ends of periods.
-fn Layout.due_from(self, deadlines: Deadlines, sender: Size?) -> Ticks {
+fn Search.due_from(self, deadlines: Deadlines, sender: Size?) -> Ticks {
   var latest = @period_ends[@period_ends.size - 1]
   for p, end in @period_ends {
     blocks = deadlines.due[p] - if sender is some(at) { @backlogs[at].due(p) } else { 0 }
