@@ -70,17 +70,17 @@ pub fn verify(timeline: Timeline, proposal: Proposal) -> BestPlan? {
       if not has_least_fills(timeline, schedule, accounts, end, reasons) { return none }
       BestPlan { schedule, accounts, loss: none }
     }
-    :least_loss(first, survivor, no_later) => {
-      unavoidable = try Size.of(first.marked.size - 1)
-      if not must_lose(timeline, 1, first) { return none }
+    :loss_periods(why_unavoidable, survivor, why_no_later) => {
+      unavoidable = try Size.of(why_unavoidable.marked.size - 1)
+      if not must_lose(timeline, why_unavoidable) { return none }
       if periods_survived(timeline, survivor) != unavoidable { return none }
 
       first_loss = try periods_survived(timeline, schedule)
       if first_loss > unavoidable { return none }
       if first_loss < unavoidable and not timeline.has_mixed_priorities() { return none }
 
-      capacities = timeline.capacities()
-      if not rules_out_rivals(timeline, schedule, accounts, first_loss + 1, capacities, no_later) {
+      (later, capacities) = (first_loss + 1, timeline.capacities())
+      if not rules_out_rivals(timeline, schedule, accounts, later, capacities, why_no_later) {
         return none
       }
 
@@ -103,11 +103,11 @@ fn periods_survived(timeline: Timeline, schedule: Schedule) -> Size? {
   n
 }
 
-// Whether the bottleneck shows that every schedule has lost this many blocks by the time it ends.
-fn must_lose(timeline: Timeline, blocks: Int, bottleneck: Bottleneck) -> Bool {
+// Whether the bottleneck shows that every schedule has lost a block by the time it ends.
+fn must_lose(timeline: Timeline, bottleneck: Bottleneck) -> Bool {
   claim if result { bottleneck.marked.size <= timeline.periods.size }
-  claim if result { all_lose(timeline, blocks, bottleneck.marked.size) }
-  claim if result { all_lose(timeline, blocks, timeline.periods.size) }
+  claim if result { all_lose(timeline, 1, bottleneck.marked.size) }
+  claim if result { all_lose(timeline, 1, timeline.periods.size) }
 
   capacities = timeline.capacities()
   excess = bottleneck.excess(timeline, capacities)
@@ -124,7 +124,7 @@ fn must_lose(timeline: Timeline, blocks: Int, bottleneck: Bottleneck) -> Bool {
     loss_only_grows(timeline, other, bottleneck.marked.size, timeline.periods.size)
   }
 
-  excess >= blocks
+  excess > 0
 }
 
 // Whether every schedule that loses nothing is shown to fill some recorder to this level.

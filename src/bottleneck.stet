@@ -4,7 +4,7 @@ import ./rules {
   downlink_in, is_possible, loss_only_grows, lost_by, recorded_in, stored_after, stored_at_start,
   survives, total_lost_by,
 }
-import ./timeline { Blocks, Schedule, Timeline }
+import ./timeline { Blocks, Priority, Schedule, Timeline }
 
 // Some stretches of time for each recorder: `marked[p][r]` says whether period p is in one of
 // recorder r's. It may cover only the first few periods.
@@ -67,6 +67,17 @@ pub fn Bottleneck.excess(self, timeline: Timeline, limits: [Blocks]) -> Int {
   }
 
   excess
+}
+
+// The evidence about each priority.
+pub data PriorityReasons {
+  losses: Map<Priority, Bottleneck>,  // Why each that loses blocks can't lose fewer.
+  fills: Map<Priority, Bottleneck>,   // Why each of the others can't be emptier.
+}
+
+// A priority that has to lose blocks has to be full, for the same reason.
+pub fn PriorityReasons.why_no_emptier(self, priority: Priority) -> read Bottleneck? {
+  @fills.get(priority) else @losses.get(priority)
 }
 
 // The rest of this file defines the excess for claims, and proves that it has to be lost.

@@ -1,6 +1,6 @@
 // The new plan, which looks ahead across all the windows.
 import ./allowance { Allowance, bottleneck_down_to, least_allowances, losing_priorities }
-import ./bottleneck { Bottleneck }
+import ./bottleneck { Bottleneck, PriorityReasons }
 import ./draft { soonest_overflow_first }
 import ./fill { Fill }
 import ./network { route }
@@ -9,18 +9,15 @@ import ./timeline { Blocks, Priority, Recorder, Schedule, Timeline, least_import
 import ./triage { kept_blocks }
 
 // A schedule, and the evidence that no other is better.
-pub data Proposal {
-  schedule: Schedule,
-  evidence: Evidence,
-  reasons: Map<Priority, Bottleneck>,  // Why each priority can't lose less, or else be emptier.
-}
+pub data Proposal { schedule: Schedule, evidence: Evidence, reasons: PriorityReasons }
 
+// The evidence about all the recorders together.
 pub type Evidence =
   // Nothing is lost, and any lower level would leave this bottleneck with an excess.
   | lowest_fill(Bottleneck)
-  // `first` ends with the first period that must lose, and `survivor` gets that far without loss.
-  // `no_later` is why the schedule's own first loss can't be put off.
-  | least_loss(first: Bottleneck, survivor: Schedule, no_later: Bottleneck)
+  // `why_unavoidable` ends with the period in which loss is unavoidable, and `survivor` gets that
+  // far without any. `why_no_later` shows that the proposal's own first loss can't be put off.
+  | loss_periods(why_unavoidable: Bottleneck, survivor: Schedule, why_no_later: Bottleneck)
 
 pub fn propose(timeline: Timeline) -> Proposal {
   var proposal = minimize_fill(timeline) else minimize_loss(timeline)
@@ -53,9 +50,8 @@ fn favor_important_recorders(
   take schedule: Schedule,
   take bottleneck: Bottleneck,
 ) -> Proposal {
-  var reasons = Map<Priority, Bottleneck>()
   if timeline.priorities() is [only] {
-    reasons[only] = bottleneck
+    reasons = PriorityReasons { losses: Map(), fills: Map.of_pairs([(only, bottleneck)]) }
     return Proposal { schedule, evidence: :lowest_fill(bottleneck), reasons }
   }
 
@@ -64,11 +60,11 @@ fn favor_important_recorders(
   highest = highest_fill(timeline, accounts)
 
   nothing = Allowance { down_to: least_important, blocks: 0 }
-  limits = lowest_limits(timeline, highest, [nothing], timeline.periods.size, edit reasons)
+  (limits, fill_reasons) = lowest_limits(timeline, highest, [nothing], timeline.periods.size)
   Proposal {
     schedule: route(timeline, limits).schedule,
     evidence: :lowest_fill(bottleneck),
-    reasons,
+    reasons: PriorityReasons { losses: Map(), fills: fill_reasons },
   }
 }
 
@@ -79,19 +75,20 @@ fn minimize_loss(timeline: Timeline) -> Proposal {
   allowances = least_allowances(timeline)
   draft = soonest_overflow_first(timeline, capacities)
   unavoidable = draft.first_stranded else panic("full recorders weren't enough")
-  first = route(timeline.through(unavoidable), capacities).bottleneck
-  (first_loss, no_later) = earlier_loss(timeline, allowances, unavoidable) else (unavoidable, first)
+  why_unavoidable = route(timeline.through(unavoidable), capacities).bottleneck
+  (first_loss, why_no_later) =
+    earlier_loss(timeline, allowances, unavoidable) else (unavoidable, why_unavoidable)
 
-  var reasons = Map<Priority, Bottleneck>()
+  var loss_reasons = Map<Priority, Bottleneck>()
   for priority in losing_priorities(allowances) {
-    reasons[priority] = bottleneck_down_to(timeline, priority, capacities, 0)
+    loss_reasons[priority] = bottleneck_down_to(timeline, priority, capacities, 0)
   }
 
-  limits = lowest_limits(timeline, fill.full, allowances, first_loss, edit reasons)
+  (limits, fill_reasons) = lowest_limits(timeline, fill.full, allowances, first_loss)
   Proposal {
     schedule: route(kept_blocks(timeline, limits, first_loss), limits).schedule,
-    evidence: :least_loss(first, draft.schedule, no_later),
-    reasons,
+    evidence: :loss_periods(why_unavoidable, draft.schedule, why_no_later),
+    reasons: PriorityReasons { losses: loss_reasons, fills: fill_reasons },
   }
 }
 
@@ -114,17 +111,15 @@ fn earlier_loss(
 }
 
 // What each recorder may hold, once each priority in turn has come down from the ceiling to the
-// lowest level at which the allowances are enough. Adds the bottleneck that stops each to
-// `reasons`.
+// lowest level at which the allowances are enough. Also returns the bottleneck that stops each.
 fn lowest_limits(
   timeline: Timeline,
   ceiling: Fill,
   allowances: [Allowance],
   first_loss: Size,
-  edit reasons: Map<Priority, Bottleneck>,
-) -> List<Blocks> {
+) -> (List<Blocks>, Map<Priority, Bottleneck>) {
   recorders = timeline.recorders
-  var limits = ceiling.limits(recorders)
+  var limits = ceiling.limits(recorders), reasons = Map<Priority, Bottleneck>()
   for priority in timeline.priorities() {
     // A priority that loses blocks is full, whatever the schedule.
     if losing_priorities(allowances).has(priority) { continue }
@@ -143,7 +138,7 @@ fn lowest_limits(
     }
   }
 
-  limits
+  (limits, reasons)
 }
 
 // A flow is as content to store a block as to send it, so it may leave a window idle. This gives

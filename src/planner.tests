@@ -11,7 +11,8 @@ test "a window is shared so that the later peaks are level" {
 test "loss is unavoidable only once two recorders have both needed the same window" {
   timeline = timeline_of([4, 4], [(3, [4, 4]), (0, [2, 0]), (0, [0, 2]), (9, [0, 0])])
   proposal = propose(timeline)
-  expect proposal.evidence is :least_loss(first, _, _) and first.marked.size == 3
+  expect proposal.evidence is :loss_periods(why_unavoidable, _, _)
+    and why_unavoidable.marked.size == 3
   expect proposal.schedule.sent[0] == [2, 1]
 }
 
@@ -38,8 +39,8 @@ test "no schedule loses less, loses later or has a lower highest fill" (sample: 
 
   match evidence {
     :lowest_fill(_) => expect best.first_loss is none
-    :least_loss(first, _, _) => {
-      p = first.marked.size - 1
+    :loss_periods(why_unavoidable, _, _) => {
+      p = why_unavoidable.marked.size - 1
       before = Timeline { ..timeline, periods: timeline.periods[..p] }
       expect best.first_loss == p
       if timeline.priorities().size == 1 {

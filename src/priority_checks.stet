@@ -3,7 +3,7 @@ import ./aims {
   fill_is_at_least, fill_is_at_most, has_lowest_fills, is_lowest_fill, is_rival,
   loses_least_down_to, losses_add_up, lost_down_to, no_more_in_all, ties_before,
 }
-import ./bottleneck { Bottleneck, excess_is_lost_down_to, keeps_within }
+import ./bottleneck { Bottleneck, PriorityReasons, excess_is_lost_down_to, keeps_within }
 import ./fill { Fill }
 import ./replay { Account, are_accounts_of, highest_fill, priority_fill }
 import ./rules { is_possible, stays_within, stored_after }
@@ -14,7 +14,7 @@ pub fn has_least_losses(
   timeline: Timeline,
   schedule: Schedule,
   accounts: [Account],
-  reasons: Map<Priority, Bottleneck>,
+  reasons: PriorityReasons,
 ) -> Bool {
   proved require are_accounts_of(accounts, timeline, schedule)
   claim if result {
@@ -39,7 +39,7 @@ pub fn has_least_losses(
       continue
     }
 
-    bottleneck = reasons.get(priority) else return false
+    bottleneck = reasons.losses.get(priority) else return false
     if bottleneck.last_priority(timeline, 0) > priority { return false }
     if bottleneck.excess(timeline, capacities) < lost { return false }
     prove every other: Schedule {
@@ -61,7 +61,7 @@ pub fn has_least_fills(
   schedule: Schedule,
   accounts: [Account],
   n: Size,
-  reasons: Map<Priority, Bottleneck>,
+  reasons: PriorityReasons,
 ) -> Bool {
   proved require are_accounts_of(accounts, timeline, schedule)
   claim if result { has_lowest_fills(timeline, schedule, n) }
@@ -79,7 +79,7 @@ pub fn has_least_fills(
     level = priority_fill(timeline, accounts, priority)
     prove fill_is_at_most(timeline, schedule, priority, level)
     if limits_to_beat(timeline, limits, priority, level) is some(lower) {
-      bottleneck = reasons.get(priority) else return false
+      bottleneck = reasons.why_no_emptier(priority) else return false
       if not rules_out_rivals(timeline, schedule, accounts, n, lower, bottleneck) { return false }
     }
 
