@@ -18,24 +18,27 @@ pub spec fn Fill.is_at_most(self, blocks: Int, capacity: Int) -> Bool {
   @blocks * capacity <= blocks * @capacity
 }
 
-// The highest level among the recorders of one priority, if recorder r holds `held[r]`.
-pub fn highest_of(priority: Priority, recorders: [Recorder], held: [Blocks]) -> Fill {
+// The highest level if recorder r holds `held[r]`. Given a priority, it leaves out the others.
+pub fn highest_of(recorders: [Recorder], held: [Blocks], priority: Priority? = none) -> Fill {
   require held.size == recorders.size
   claim every r, recorder in recorders {
-    if recorder.priority == priority { result.is_at_least(held[r], recorder.capacity) }
+    if priority is none or recorder.priority == priority {
+      result.is_at_least(held[r], recorder.capacity)
+    }
   }
 
   // It's no higher than that, since it's one of their own levels.
   claim result.blocks == 0 or any r, recorder in recorders {
-    recorder.priority == priority
+    (priority is none or recorder.priority == priority)
       and result.blocks == held[r]
       and result.capacity == recorder.capacity
   }
 
   var highest = empty
   for r, recorder in recorders {
+    if priority is some(only) and recorder.priority != only { continue }
     level = Fill { blocks: held[r], capacity: recorder.capacity }
-    if recorder.priority == priority and highest.is_below(level) { highest = level }
+    if highest.is_below(level) { highest = level }
   }
 
   highest

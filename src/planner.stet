@@ -125,7 +125,7 @@ fn lowest_limits(
     if losing_priorities(allowances).has(priority) { continue }
 
     members = timeline.members(priority)
-    var level = fill.highest_of(priority, recorders, recorders.map(recorder => recorder.stored))
+    var level = fill.highest_of(recorders, recorders.map(recorder => recorder.stored), priority)
     for allowance in reverse allowances {
       loop {
         level.apply_to(priority, recorders, edit limits)

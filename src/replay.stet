@@ -53,18 +53,12 @@ pub fn highest_fill(timeline: Timeline, accounts: [Account]) -> Fill {
     result.blocks == account.peak and result.capacity == capacity_of(timeline, r)
   }
 
-  var highest = fill.empty
-  for r, account in accounts {
-    peak = Fill { blocks: account.peak, capacity: timeline.recorders[r].capacity }
-    if highest.is_below(peak) { highest = peak }
-  }
-
-  highest
+  fill.highest_of(timeline.recorders, accounts.map(account => account.peak))
 }
 
 // The highest level that any recorder of this priority reached.
 pub fn priority_fill(timeline: Timeline, accounts: [Account], priority: Priority) -> Fill {
-  fill.highest_of(priority, timeline.recorders, accounts.map(account => account.peak))
+  fill.highest_of(timeline.recorders, accounts.map(account => account.peak), priority)
 }
 
 pub fn total_lost(accounts: [Account]) -> Int { accounts.sum(account => account.lost) }
