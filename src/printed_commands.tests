@@ -1,158 +1,88 @@
 // Reads the printed commands as the probe would, and compares what they do with what the printed
 // amounts do. It shares no code with the program's commands or their checks.
+//
+// A time in a window is counted by what the window could have sent by then, in thousandths of a
+// bit. So a row sends one thousandth of a bit in each unit of time.
 import big { Integer }
 import ./legacy { Span }
 import ./plain_volumes { blocks_recorded, cuts }
 import ./plan { Plan }
 import ./printed_report { PrintedReport, Row, row_of }
 
-// `start` counts what the window could have sent before it, in thousandths of a bit.
-data Sending { window: Span, recorder: Size, blocks: Int, start: i128 }
+// A window and its number, with the plan and the report that it belongs to.
+data Contact { plan: read Plan, report: read PrintedReport, window: Span, number: Int }
 
-fn Sending.end(self, plan: Plan) -> i128 { @start + thousandths(plan, @blocks) }
+// A row of the table, with exact times.
+data Sending { recorder: Size, blocks: Int, start: i128, end: i128 }
 
-// What a recorder holds at the start and after each period, and what it loses in each.
-data History { levels: List<i128>, losses: List<i128> }
+fn Sending.new(plan: Plan, recorder: Size, blocks: Int, start: i128) -> Sending {
+  Sending { recorder, blocks, start, end: start + thousandths(plan, blocks) }
+}
 
 // `output` is the table of commands, and any warnings.
 pub fn check_commands(plan: Plan, report: PrintedReport, output: Str) {
-  (table, printed_warnings) = output.cut_text("\n\n")
+  (table, warnings) = output.cut_text("\n\n")
   rows = table.lines().map(line => row_of(line))
-  expect rows[0] == row_of("window start end recorder blocks")
+  windows = plan.windows.sorted_by(window => window.end)
+  contacts =
+    List.filled_by(windows.size, w => Contact { plan, report, window: windows[w], number: w + 1 })
 
-  var in_order = List<Row>(), warnings = ""
-  for w, window in plan.windows.sorted_by(each => each.end) {
-    printed = rows.filter(row => row[0] == "{w + 1}")
-    in_order += printed
-
-    sendings = read_sendings(plan, window, printed)
-    expect printed == sendings.map(sending => row_for(plan, w + 1, sending))
-    expect keeps_rules(plan, report, window, sendings)
-    for r in 0..plan.recorders.size {
-      expect sendings.filter(sending => sending.recorder == r).sum(sending => sending.blocks)
-        == amount(report, r, window.start, window.end)
-    }
-
-    if not is_safe(plan, report, window, sendings) {
-      warnings.add("Warning: the commands for window {w + 1} ")
-      warnings.add("can lose blocks or run ahead of a recording.\n")
-    }
-
-    // Only a broken rule is a reason for another layout.
-    plain = back_to_back(plan, report, window)
-    choices = [plain, with_pauses(plan, report, plain)]
-    preferred = choices.first_where(choice => {
-      choice.all(sending => sending.end(plan) <= carried_by(window, window.end))
-        and keeps_rules(plan, report, window, choice)
-        and is_safe(plan, report, window, choice)
-    })
-
-    if preferred is some(choice) { expect sendings == choice }
-  }
-
-  expect in_order == rows[1..]
-  if warnings == "" { expect printed_warnings is none } else { expect printed_warnings == warnings }
+  check_text(contacts, rows)
+  for contact in contacts { check_window(contact, read_sendings(contact, rows)) }
+  check_warnings(contacts, rows, warnings)
 }
 
-fn thousandths(plan: Plan, blocks: i128) -> i128 { blocks * plan.block_bits * 1000 }
-
-fn number(cell: Str) -> Int { cell.to_int() else panic("the cell is a number") }
-
-// What `Blocks to transmit` gives recorder r between two times.
-fn amount(report: PrintedReport, r: Size, from: u32, to: u32) -> Int {
-  report.transmissions[1..].sum(row => {
-    if from <= number(row[1]) and number(row[2]) <= to { number(row[4 + r]) } else { 0 }
+// Writing out what was read has to give the same table, with its windows in order.
+fn check_text(contacts: [Contact], rows: [Row]) {
+  expect rows[0] == row_of("window start end recorder blocks")
+  expect rows[1..] == contacts.flat_map(contact => {
+    read_sendings(contact, rows).map(sending => row_for(contact, sending))
   })
 }
 
-fn back_to_back(plan: Plan, report: PrintedReport, window: Span) -> List<Sending> {
-  var sendings = List<Sending>()
-  for priority in 1..=9 {
-    for r, recorder in plan.recorders {
-      if recorder.priority != priority { continue }
-      blocks = amount(report, r, window.start, window.end)
-      start = thousandths(plan, sendings.sum(sending => sending.blocks))
-      if blocks > 0 {
-        sendings.push(Sending { window, recorder: r, blocks, start })
-      }
-    }
+fn check_window(contact: Contact, sendings: [Sending]) {
+  expect sendings.all(sending => sending.blocks > 0)
+  for r in 0..contact.plan.recorders.size {
+    expect sendings_of(sendings, r).sum(sending => sending.blocks) == amount_in(contact, r)
   }
 
-  sendings
+  expect end_in_time(contact, sendings)
+  expect hold_at_period_ends(contact, sendings)
+  if preferred_layout(contact) is some(preferred) { expect sendings == preferred }
 }
 
-// The same rows, each waiting for the first whole second from which it won't overtake its
-// recording.
-fn with_pauses(plan: Plan, report: PrintedReport, plain: [Sending]) -> List<Sending> {
-  var sendings = List<Sending>()
-  for sending in plain {
-    planned = planned_history(plan, report, sending.recorder)
-    second = i128(sending.window.rate) * 1000
-    var too_soon = -second
-    for bit in reverse 0..32 {
-      start = too_soon + second * (1 << bit)
-      if overtakes(plan, planned, Sending { ..sending, start }) { too_soon = start }
-    }
-
-    free_from = sendings.last()?.end(plan) else 0
-    sendings.push(Sending { ..sending, start: max(free_from, too_soon + second) })
+fn check_warnings(contacts: [Contact], rows: [Row], printed: Str?) {
+  var expected = ""
+  for contact in contacts {
+    if are_safe(contact, read_sendings(contact, rows)) { continue }
+    expected.add("Warning: the commands for window {contact.number} ")
+    expected.add("can lose blocks or run ahead of a recording.\n")
   }
 
-  sendings
+  if expected == "" { expect printed is none } else { expect printed == expected }
 }
 
-// Whether a recorder's only row ever gets ahead of the blocks that it keeps, if they come evenly.
-fn overtakes(plan: Plan, planned: History, sending: Sending) -> Bool {
-  Sending { window, recorder, .. } = sending
-  if sending.start >= carried_by(window, window.end) { return false }
-
-  times = cuts(plan)
-  periods = periods_in(plan, window)
-  var available = thousandths(plan, planned.levels[periods[0]])
-  for p in periods {
-    (start, end) = (carried_by(window, times[p]), carried_by(window, times[p + 1]))
-    blocks =
-      blocks_recorded(plan, recorder, times[p + 1]) - blocks_recorded(plan, recorder, times[p])
-    kept = thousandths(plan, blocks - planned.losses[p + 1])
-    time = sending.end(plan).clamp(start, end)
-    needed = Integer.from_i128(min(time, sending.end(plan)) - sending.start - available)
-    if multiple(needed, end - start).compare(multiple(Integer.from_i128(kept), time - start)) > 0 {
-      return true
-    }
-
-    available += kept
-  }
-
-  false
-}
-
-fn periods_in(plan: Plan, window: Span) -> List<Int> {
-  times = cuts(plan)
-  List.filled_by(times.size, p => p).filter(p => window.start <= times[p] < window.end)
-}
+// Reading and writing the table.
 
 // A printed time is rounded down, so a row starts then or when the row before ends, if that's
 // later.
-fn read_sendings(plan: Plan, window: Span, rows: [Row]) -> List<Sending> {
-  var sendings = List<Sending>(), free_from: i128 = 0
-  for row in rows {
+fn read_sendings(contact: Contact, rows: [Row]) -> List<Sending> {
+  Contact { plan, window, .. } = contact
+  var sendings = List<Sending>()
+  for row in rows.filter(each => each[0] == "{contact.number}") {
     recorder = plan.recorders.find_where(each => each.name == row[3]) else panic("a known name")
     milliseconds = number(row[1].replace(".", "")) - 1000 * Int(window.start)
-    start = max(free_from, i128(milliseconds) * window.rate)
-    blocks = number(row[4])
-    expect blocks > 0
-    sendings.push(Sending { window, recorder, blocks, start })
-    free_from = start + thousandths(plan, blocks)
+    start = max(free_from(sendings), i128(milliseconds) * window.rate)
+    sendings.push(Sending(plan, recorder, number(row[4]), start))
   }
 
-  expect free_from <= i128(window.end - window.start) * window.rate * 1000
   sendings
 }
 
-fn row_for(plan: Plan, window_number: Int, sending: Sending) -> Row {
-  Sending { window, recorder, blocks, start } = sending
-  times = "{time_of(window, start)} {time_of(window, start + thousandths(plan, blocks))}"
-  row_of("{window_number} {times} {plan.recorders[recorder].name} {blocks}")
+fn row_for(contact: Contact, sending: Sending) -> Row {
+  times = "{time_of(contact.window, sending.start)} {time_of(contact.window, sending.end)}"
+  name = contact.plan.recorders[sending.recorder].name
+  row_of("{contact.number} {times} {name} {sending.blocks}")
 }
 
 // By long division.
@@ -167,13 +97,23 @@ fn time_of(window: Span, carried: i128) -> Text {
   text
 }
 
-fn keeps_rules(plan: Plan, report: PrintedReport, window: Span, sendings: [Sending]) -> Bool {
+// The rules for the ends of periods.
+
+fn end_in_time(contact: Contact, sendings: [Sending]) -> Bool {
+  sendings.all(sending => sending.end <= carried_by(contact.window, contact.window.end))
+}
+
+// Whether, with these rows in place of the window's amounts, each recorder sends only what it has,
+// loses the same blocks and gets no fuller.
+fn hold_at_period_ends(contact: Contact, sendings: [Sending]) -> Bool {
+  Contact { plan, report, window, .. } = contact
   for r in 0..plan.recorders.size {
     planned = planned_history(plan, report, r)
+    own = sendings_of(sendings, r)
     commanded = history(plan, r, time => {
       elsewhere =
         amount(report, r, 0, min(time, window.start)) + amount(report, r, window.end, time)
-      thousandths(plan, elsewhere) + thousandths_sent(plan, sendings, r, time)
+      thousandths(plan, elsewhere) + thousandths_sent(own, carried_by(window, time))
     }) else return false
 
     if commanded.losses != planned.losses { return false }
@@ -183,67 +123,17 @@ fn keeps_rules(plan: Plan, report: PrintedReport, window: Span, sendings: [Sendi
   true
 }
 
-// Whether, at every moment, each recorder is less than a block ahead of its recording, and has lost
-// less than a block more in that period than the report says.
-fn is_safe(plan: Plan, report: PrintedReport, window: Span, sendings: [Sending]) -> Bool {
-  if window.rate == 0 { return true }
-  times = cuts(plan)
-  periods = periods_in(plan, window)
-
-  // Data is counted in units so small that every division is exact.
-  var thousandth = Integer.from_int(window.rate)
-  for p in periods { thousandth = thousandth.mul_int(times[p + 1] - times[p]) }
-  block = multiple(thousandth, thousandths(plan, 1))
-
-  for r, recorder in plan.recorders {
-    planned = planned_history(plan, report, r)
-    capacity = multiple(block, recorder.capacity)
-    var switches = List<i128>()
-    for sending in sendings.filter(each => each.recorder == r) {
-      switches.extend([sending.start, sending.end(plan)])
-    }
-
-    var level = multiple(block, planned.levels[periods[0]]), now: i128 = 0
-    for p in periods {
-      end = carried_by(window, times[p + 1])
-      blocks = blocks_recorded(plan, r, times[p + 1]) - blocks_recorded(plan, r, times[p])
-      inflow = multiple(block, blocks).div_rounded(Integer.from_i128(end - now), :floor)
-        else panic("a period takes time")
-
-      var lost = Integer.from_int(0)
-      while now < end {
-        passed = switches.partition_point(time => time <= now)
-        step = min(switches.get(passed) else end, end) - now
-        flow = if passed % 2 == 1 { inflow.sub(thousandth) } else { inflow }
-        level = level.add(multiple(flow, step))
-        now += step
-        if level.add(block).sign() <= 0 { return false }
-        if level.compare(capacity) > 0 {
-          lost = lost.add(level.sub(capacity))
-          level = capacity
-        }
-      }
-
-      if lost.compare(multiple(block, planned.losses[p + 1] + 1)) >= 0 { return false }
-    }
-  }
-
-  true
-}
-
-fn multiple(unit: Integer, count: i128) -> Integer { unit.mul(Integer.from_i128(count)) }
-
-fn carried_by(window: Span, time: u32) -> i128 { (i128(time) - window.start) * window.rate * 1000 }
-
-fn thousandths_sent(plan: Plan, sendings: [Sending], r: Size, time: u32) -> i128 {
+fn thousandths_sent(sendings: [Sending], time: i128) -> i128 {
   var sent: i128 = 0
-  for sending in sendings.filter(each => each.recorder == r) {
-    carried = carried_by(sending.window, time)
-    sent += (carried - sending.start).clamp(0, thousandths(plan, sending.blocks))
+  for sending in sendings {
+    sent += time.clamp(sending.start, sending.end) - sending.start
   }
 
   sent
 }
+
+// For each cut, the blocks that a recorder holds then, and that it lost in the period before.
+data History { levels: List<i128>, losses: List<i128> }
 
 fn planned_history(plan: Plan, report: PrintedReport, r: Size) -> History {
   history(plan, r, time => thousandths(plan, amount(report, r, 0, time)))
@@ -267,4 +157,192 @@ fn history(plan: Plan, r: Size, thousandths_by: fn(u32) -> i128) -> History? {
   }
 
   History { levels, losses }
+}
+
+// What happens inside periods.
+
+// The blocks that one recorder holds when a window opens, and gets in each of the window's periods.
+data Recording { held: i128, periods: List<RecordedPeriod> }
+data RecordedPeriod { start: i128, end: i128, blocks: i128, printed_loss: i128 }
+
+fn recording_in(contact: Contact, r: Size) -> Recording {
+  Contact { plan, report, window, .. } = contact
+  times = cuts(plan)
+  planned = planned_history(plan, report, r)
+  inside = List.filled_by(times.size, p => p).filter(p => window.start <= times[p] < window.end)
+  periods = inside.map(p => RecordedPeriod {
+    start: carried_by(window, times[p]),
+    end: carried_by(window, times[p + 1]),
+    blocks: blocks_recorded(plan, r, times[p + 1]) - blocks_recorded(plan, r, times[p]),
+    printed_loss: planned.losses[p + 1],
+  })
+
+  Recording { held: planned.levels[inside[0]], periods }
+}
+
+// Whether, at every moment, each recorder is less than a block ahead of its recording, and has lost
+// less than a block more in that period than the report says.
+fn are_safe(contact: Contact, sendings: [Sending]) -> Bool {
+  contact.window.rate == 0
+    or every r in 0..contact.plan.recorders.size { is_recorder_safe(contact, sendings, r) }
+}
+
+fn is_recorder_safe(contact: Contact, sendings: [Sending], r: Size) -> Bool {
+  recording = recording_in(contact, r)
+  own = sendings_of(sendings, r)
+  var tank = Tank(contact.plan, r, recording)
+  for period in recording.periods {
+    if not tank.gets_through(period, own) { return false }
+  }
+
+  true
+}
+
+// A recorder that fills and drains evenly. It counts data in units so small that every division is
+// exact, and `thousandth` and `block` are those sizes in its units.
+type Tank { thousandth: Integer, block: Integer, capacity: Integer, level: Integer }
+
+fn Tank.new(plan: Plan, r: Size, recording: Recording) -> Tank {
+  var thousandth = Integer.from_int(1)
+  for period in recording.periods { thousandth = multiple(thousandth, period.end - period.start) }
+  block = multiple(thousandth, thousandths(plan, 1))
+  capacity = multiple(block, plan.recorders[r].capacity)
+  Tank { thousandth, block, capacity, level: multiple(block, recording.held) }
+}
+
+// Follows the recorder's own rows through one period, and returns whether they're safe there.
+fn Tank.gets_through(edit self, period: RecordedPeriod, own: [Sending]) -> Bool {
+  length = Integer.from_i128(period.end - period.start)
+  inflow =
+    multiple(@block, period.blocks).div_rounded(length, :floor) else panic("a period takes time")
+
+  var lost = Integer.from_int(0)
+  for stretch in stretches(period, own) {
+    flow = if stretch.is_sending { inflow.sub(@thousandth) } else { inflow }
+    @level = @level.add(multiple(flow, stretch.length))
+    if @level.add(@block).sign() <= 0 { return false }
+    if @level.compare(@capacity) > 0 {
+      lost = lost.add(@level.sub(@capacity))
+      @level = @capacity
+    }
+  }
+
+  lost.compare(multiple(@block, period.printed_loss + 1)) < 0
+}
+
+// A level moves only one way during a stretch, so it's enough to look at its end.
+data Stretch { length: i128, is_sending: Bool }
+
+// Cuts a period wherever one of these rows starts or ends.
+fn stretches(period: RecordedPeriod, own: [Sending]) -> List<Stretch> {
+  var parts = List<Stretch>(), now = period.start
+  for sending in own.filter(each => each.start < period.end and period.start < each.end) {
+    (start, end) = (max(sending.start, period.start), min(sending.end, period.end))
+    parts.push(Stretch { length: start - now, is_sending: false })
+    parts.push(Stretch { length: end - start, is_sending: true })
+    now = end
+  }
+
+  parts + [Stretch { length: period.end - now, is_sending: false }]
+}
+
+// The layouts with one row for each recorder.
+
+// The first of the two that holds and is safe. If neither is, the program may choose any layout.
+fn preferred_layout(contact: Contact) -> List<Sending>? {
+  plain = back_to_back(contact)
+  for layout in [plain, with_pauses(contact, plain)] {
+    holds = end_in_time(contact, layout) and hold_at_period_ends(contact, layout)
+    if holds and are_safe(contact, layout) { return layout }
+  }
+
+  none
+}
+
+fn back_to_back(contact: Contact) -> List<Sending> {
+  var sendings = List<Sending>()
+  for priority in 1..=9 {
+    for r, recorder in contact.plan.recorders {
+      if recorder.priority != priority { continue }
+      blocks = amount_in(contact, r)
+      if blocks > 0 {
+        sendings.push(Sending(contact.plan, r, blocks, free_from(sendings)))
+      }
+    }
+  }
+
+  sendings
+}
+
+// The same rows, each waiting for the first whole second from which it won't overtake its
+// recording.
+fn with_pauses(contact: Contact, plain: [Sending]) -> List<Sending> {
+  var sendings = List<Sending>()
+  for sending in plain {
+    start = max(free_from(sendings), first_second_for(contact, sending.recorder, sending.blocks))
+    sendings.push(Sending(contact.plan, sending.recorder, sending.blocks, start))
+  }
+
+  sendings
+}
+
+// A window may have too many seconds to try, so this finds the last that's too soon by halving.
+fn first_second_for(contact: Contact, r: Size, blocks: Int) -> i128 {
+  Contact { plan, window, .. } = contact
+  recording = recording_in(contact, r)
+  second = i128(window.rate) * 1000
+  var too_soon = -second
+  for bit in reverse 0..32 {
+    start = too_soon + second * (1 << bit)
+    if start >= carried_by(window, window.end) { continue }
+    if overtakes(plan, recording, Sending(plan, r, blocks, start)) { too_soon = start }
+  }
+
+  too_soon + second
+}
+
+// Whether a recorder's only row ever gets ahead of the blocks that it keeps, if they come evenly.
+// In each period, it's furthest ahead when it ends or the period does.
+fn overtakes(plan: Plan, recording: Recording, sending: Sending) -> Bool {
+  var available = thousandths(plan, recording.held)
+  for period in recording.periods {
+    kept = thousandths(plan, period.blocks - period.printed_loss)
+    time = sending.end.clamp(period.start, period.end)
+    needed = min(time, sending.end) - sending.start - available
+
+    // Both are multiplied by the period's length, to save dividing by it.
+    scaled_needed = multiple(Integer.from_i128(needed), period.end - period.start)
+    scaled_recorded = multiple(Integer.from_i128(kept), time - period.start)
+    if scaled_needed.compare(scaled_recorded) > 0 { return true }
+    available += kept
+  }
+
+  false
+}
+
+// Units and sums.
+
+fn thousandths(plan: Plan, blocks: i128) -> i128 { blocks * plan.block_bits * 1000 }
+
+fn carried_by(window: Span, time: u32) -> i128 { (i128(time) - window.start) * window.rate * 1000 }
+
+fn multiple(unit: Integer, count: i128) -> Integer { unit.mul(Integer.from_i128(count)) }
+
+fn number(cell: Str) -> Int { cell.to_int() else panic("the cell is a number") }
+
+fn free_from(sendings: [Sending]) -> i128 { sendings.last()?.end else 0 }
+
+fn sendings_of(sendings: [Sending], r: Size) -> List<Sending> {
+  sendings.filter(sending => sending.recorder == r)
+}
+
+// What `Blocks to transmit` gives recorder r between two times.
+fn amount(report: PrintedReport, r: Size, from: u32, to: u32) -> Int {
+  report.transmissions[1..].sum(row => {
+    if from <= number(row[1]) and number(row[2]) <= to { number(row[4 + r]) } else { 0 }
+  })
+}
+
+fn amount_in(contact: Contact, r: Size) -> Int {
+  amount(contact.report, r, contact.window.start, contact.window.end)
 }
