@@ -2,6 +2,8 @@
 import ./main { flyby, run_on, run_on_json }
 import ./written_plans { observation, plan_of, recorder, to_json, window }
 
+const priorities_example: Str = embed "../examples/priorities.json"
+
 with main
 
 test "only the new plan makes room for the flyby's pictures" {
@@ -254,16 +256,7 @@ test "the health recorder is saved at the camera's cost" {
 }
 
 test "a second line says when the new plan loses sooner than it has to" {
-  plan = plan_of(
-    [
-      recorder("camera", capacity: 20, stored: 20, priority: 9),
-      recorder("radar", capacity: 20, stored: 20, priority: 2),
-    ],
-    [observation("camera", 10, 20, rate: 8), observation("radar", 20, 30, rate: 8)],
-    [window(0, 10, rate: 8)],
-  )
-
-  expect run_on(plan) == 1
+  expect run_on_json(priorities_example) == 1
   expect Stdout.out == """
     Loss cannot be avoided in period 3, from 20 s to 30 s.
     To save more important data, the new plan first loses in period 2, from 10 s to 20 s.

@@ -1,6 +1,6 @@
 #!/bin/sh
 # A plan's time should follow its periods times its recorders, whatever its shape. That product is
-# at most about 125,000 here, which takes about a second, or up to about 3 with all nine priorities.
+# at most about 125,000 here, which takes about a second, or up to about 5 with all nine priorities.
 # The limits are far above that, and count only processor time, so that a slow or busy machine still
 # passes.
 set -eu
