@@ -54,11 +54,14 @@ fn follow_replay(commands: [Command], run: Run) -> Bool {
 
   Run { replayed, from, to, span } = run
   ReplayedSchedule { block_bits, timeline, schedule, accounts } = replayed
+
+  // The earlier periods add nothing to the run's amounts.
   proof amounts_outside_are_left_out(timeline, schedule, span, 0, from)
 
   // How much more each recorder has sent by the commands than by the schedule.
   var leads = List.filled(accounts.size, i128(0)), now = span.start
   for p in from..to {
+    // The commands have been followed up to the start of period p.
     invariant now == if p == from { span.start } else { timeline.periods[p - 1].end }
     invariant every r, lead in leads {
       lead

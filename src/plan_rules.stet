@@ -189,8 +189,6 @@ proof fn observations_are_covered(plan: Plan, timeline: Timeline) {
       and periods[0].start <= observation.start
       and observation.end <= periods[periods.size - 1].end
   } by {
-    prove starts_or_ends_at(plan, observation.start) and starts_or_ends_at(plan, observation.end)
-
     // Both of its ends are cuts, and no cut is outside the periods.
     cut_is_between_periods(timeline.periods, observation.start)
     cut_is_between_periods(timeline.periods, observation.end)

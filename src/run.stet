@@ -42,6 +42,8 @@ pub fn Run.part(self, from: Size, to: Size) -> Run {
   require @from <= from < to <= @to
 
   periods = @replayed.timeline.periods
+
+  // The periods are in order, so the new span overlaps no others.
   proof periods_are_in_order(periods)
   span = Span { start: periods[from].start, end: periods[to - 1].end, rate: @span.rate }
   Run { replayed: @replayed, from, to, span }
